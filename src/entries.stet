@@ -1,0 +1,123 @@
+// Reads one line of the input stream, without regard to the lines around it.
+import time
+
+pub const minutes_per_day = 1440
+
+// The input's only limit. It's about sixty days of the whole world's oil, and keeps the arithmetic
+// exact in 128 bits.
+pub const max_liters = 1_000_000_000_000
+
+pub type Liters = Int where 0 <= it <= max_liters
+pub type Minute = Int where 0 <= it < minutes_per_day
+
+// A change to the wells and pipes, which holds from its minute on.
+pub type Change =
+  | add_meter(name: Str)
+  | add_junction(name: Str, outlet: Str)
+  | add_well(name: Str, outlet: Str)
+  | route(name: Str, outlet: Str)
+  | shut(name: Str)
+  | open(name: Str)
+
+pub type Verdict = accepted | rejected
+
+pub type Event =
+  | change(Change)
+  | test(well: Str, liters_per_day: Liters, verdict: Verdict)
+  | total(meter: Str, liters: Liters)
+  | close
+
+pub data Entry { date: time.Date, minute: Minute?, event: Event }
+
+// Why a line can't be used, in words for the user.
+pub data BadLine { reason: Text }
+
+pub fn bad_line(reason: Str) -> BadLine { BadLine { reason } }
+
+table Keyword | operands: Str {
+  meter       | " NAME"
+  junction    | " NAME OUTLET"
+  well        | " NAME OUTLET"
+  route       | " NAME OUTLET"
+  shut        | " NAME"
+  open        | " NAME"
+  test        | " WELL LITERS_PER_DAY accepted|rejected"
+  total       | " METER LITERS"
+  close       | ""
+}
+
+// Returns none for a line that's blank or only a comment.
+pub fn parse(line: Str) -> Entry? {
+  words = words_before_comment(line)
+  stamp = try words.first()
+  (day, clock) = stamp.cut('T')
+  date = time.Date.read(day) else fail bad_line("'{stamp}' isn't a date such as 2027-01-31")
+  minute: Minute? = if clock is some(text) { parse_clock(text) } else { none }
+  event = parse_event(words[1..])
+  if minute is not none and event is :total(_, _) | :close {
+    fail bad_line("'{words[1]}' is for a whole day, so it takes no time")
+  }
+
+  Entry { date, minute, event }
+}
+
+// A comment starts at a word that begins with #, so a well can be called Smith#2.
+fn words_before_comment(line: Str) -> List<Str> {
+  var words = List<Str>()
+  for word in line.words() {
+    if word.starts_with("#") { break }
+    words.push(word)
+  }
+
+  words
+}
+
+fn parse_clock(text: Str) -> Minute {
+  if text.size == 5
+      and text.cut(':') is (hours, some(minutes))
+      and hours.size == 2
+      and hours.parse_digits(10) is some(hour)
+      and minutes.parse_digits(10) is some(minute)
+      and hour < 24
+      and minute < 60 {
+    return Int(hour) * 60 + Int(minute)
+  }
+
+  fail bad_line("'{text}' isn't a time from 00:00 to 23:59")
+}
+
+fn parse_event(words: [Str]) -> Event {
+  keyword = words.first().map(word => Keyword.from_name(word)) else none
+  known = keyword else {
+    names = Keyword.all.map(each_keyword => each_keyword.name).join(", ")
+    fail bad_line("expected one of these after the date: {names}")
+  }
+
+  match words {
+    ["meter", name] => :change(:add_meter(new_name(name)))
+    ["junction", name, outlet] => :change(:add_junction(new_name(name), outlet))
+    ["well", name, outlet] => :change(:add_well(new_name(name), outlet))
+    ["route", name, outlet] => :change(:route(name, outlet))
+    ["shut", name] => :change(:shut(name))
+    ["open", name] => :change(:open(name))
+    ["test", well, rate, "accepted"] => :test(well, parse_liters(rate), :accepted)
+    ["test", well, rate, "rejected"] => :test(well, parse_liters(rate), :rejected)
+    ["total", meter, liters] => :total(meter, parse_liters(liters))
+    ["close"] => :close
+    else => fail bad_line("expected: DATE {known.name}{known.operands}")
+  }
+}
+
+// The output joins names with slashes.
+fn new_name(word: Str) -> Str {
+  if word.chars.any(c => c == '/' or c.is_space() or c.is_unsafe_to_print()) {
+    fail bad_line("the name '{word}' has a slash, a space or a control character")
+  }
+
+  word
+}
+
+fn parse_liters(word: Str) -> Liters {
+  if word.parse_digits(10) is some(number) and Liters.of(number) is some(liters) { return liters }
+  fail bad_line("'{word}' isn't a whole number of liters from 0 to {max_liters}")
+}
