@@ -1,0 +1,57 @@
+// Rounds the exact shares at one junction to whole liters that add up.
+//
+// An exact share is a fraction, `due / whole` liters. Every share of one meter's total has the same
+// `whole`, so the dues can be added and compared without any rounding.
+
+pub type Due = i128 where it >= 0
+pub type Whole = i128 where it > 0
+
+// One inlet's exact share. The higher `owed` is, the sooner it gets a spare liter.
+pub data Part { due: Due, owed: Int }
+
+// Whether `liters` is `due / whole` rounded up or down, and exactly that if it's a whole number.
+pub spec fn is_rounding(liters: Int, due: Int, whole: Int) -> Bool {
+  (liters - 1) * whole < due < (liters + 1) * whole
+}
+
+// Rounds every part down, and gives the liters that are left to the parts that are owed most.
+pub fn split(liters: Int, parts: [Part], whole: Whole) -> List<Int> {
+  proved require is_rounding(liters, parts.sum(part => part.due), whole)
+  claim result.size == parts.size
+  claim result.sum() == liters
+  claim every at in 0..parts.size { is_rounding(result[at], parts[at].due, whole) }
+
+  var shares = parts.map(part => Int(part.due / whole))
+  spare = liters - shares.sum()
+  waiting = queue(parts, whole)
+
+  // The queue never runs out, so the sum doesn't rest on a check at run time.
+  prove spare <= waiting.size
+
+  for turn in 0..spare {
+    invariant every at in 0..parts.size { is_rounding(shares[at], parts[at].due, whole) }
+    invariant every later in turn..waiting.size {
+      shares[waiting[later]] == parts[waiting[later]].due / whole
+    }
+
+    shares[waiting[turn]] += 1
+  }
+
+  shares
+}
+
+// The positions of the parts that can be rounded up, with the most owed first. Ties keep their
+// order.
+fn queue(parts: [Part], whole: Whole) -> List<Int> {
+  claim every at in result { 0 <= at < parts.size and parts[at].due % whole != 0 }
+  claim result.all_distinct(at => at)
+  claim parts.sum(part => part.due) <= (parts.sum(part => part.due / whole) + result.size) * whole
+
+  var waiting = List<Int>()
+  for at, part in parts {
+    if part.due % whole != 0 { waiting.push(at) }
+  }
+
+  waiting.sort_by(at => -parts[at].owed)
+  waiting
+}
