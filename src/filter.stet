@@ -1,0 +1,90 @@
+// Follows the stream a line at a time. It holds each total back until its day closes, and copies
+// every other line through.
+import time
+import ./entries { Entry, Liters, Minute, bad_line }
+import ./network { Id, Network }
+import ./rows
+import ./sharing
+
+data Day {
+  date: time.Date,
+  clock: Minute = 0,  // The latest time of day so far.
+  totals: Map<Id, Liters> = Map(),
+  is_closed: Bool = false,
+}
+
+pub type Filter { network: Network, today: Day? }
+
+pub fn Filter.new() -> Filter { Filter { network: Network.new(), today: none } }
+
+// After a failure the day is incomplete, so the caller has to stop, and mustn't close it.
+pub fn Filter.read_line<E>(edit self, bytes: [u8], print: fn(Str) fails E) {
+  line = bytes.utf8() else fail bad_line("the line isn't UTF-8")
+  entry = entries.parse(line) else return print(line)
+  @advance_to(entry.date, print)
+
+  edit today = @today else panic("advance_to starts a day")
+  today.advance_clock(entry)
+  match entry.event {
+    :change(change) => @network.apply(change, today.clock)
+    :test(well, rate, verdict) => @network.record_test(well, rate, verdict)
+    :close => @close_day(print)
+    :total(name, liters) => {
+      meter = @network.find_meter(name)
+      if today.totals.has(meter) {
+        fail bad_line("'{name}' already has a total for {today.date}")
+      }
+
+      today.totals[meter] = liters
+      return
+    }
+  }
+
+  print(line)
+}
+
+// Prints the rows for the current day's totals, unless that's been done.
+pub fn Filter.close_day<E>(edit self, print: fn(Str) fails E) {
+  edit today = @today else return
+  if today.is_closed { return }
+
+  today.is_closed = true
+  for id, total in today.totals {
+    meter = @network.trace(id)
+    rows.write(today.date, meter, sharing.allocate(meter, total), print)
+  }
+
+  @network.start_next_day()
+}
+
+fn Filter.advance_to<E>(edit self, date: time.Date, print: fn(Str) fails E) {
+  if @today is some(today) {
+    if date < today.date {
+      fail bad_line("{date} is out of order, since it follows {today.date}")
+    }
+
+    if date == today.date {
+      if today.is_closed { fail bad_line("{date} is already closed") }
+      return
+    }
+  }
+
+  @close_day(print)
+  @today = Day { date }
+}
+
+// A change with no time happens at midnight. Other lines with no time can come anywhere in the day.
+fn Day.advance_clock(edit self, entry: Entry) {
+  minute = entry.minute else if entry.event is :change(_) { 0 } else { @clock }
+  if minute < @clock {
+    when = if entry.minute is none {
+      "a change with no time is at 00:00, which"
+    } else {
+      rows.hours_and_minutes(minute)
+    }
+
+    fail bad_line("{when} is out of order, since it follows {rows.hours_and_minutes(@clock)}")
+  }
+
+  @clock = minute
+}

@@ -1,0 +1,119 @@
+// These tests run the real main on a simulated machine.
+import server/scenarios { CommandResult, becomes_true, run_command, start_command }
+
+const field = """
+  2027-01-01 meter M
+  2027-01-01 well A M
+  2027-01-01 test A 100 accepted
+
+  """
+
+fn with_tool(scene: fn()) {
+  scenarios.run(main, autostart: false, files: [("in", "{field}2027-01-01 total M 5")], scene)
+}
+
+fn row_for_a(date: Str, liters: Int) -> Text {
+  "{date} share A {liters} via=M open=24:00 test=100\n"
+}
+
+test "totals are replaced when their day closes, and other lines are copied" with scenarios {
+  input = """
+    # North field
+    2027-01-01 meter M
+    2027-01-01 junction J M
+    2027-01-01 well A J
+    2027-01-01 well B M
+    2027-01-01 well C M
+    2027-01-01 total M 900
+    2027-01-01T12:00 shut B   # pump failed
+    2027-01-01 test A 100 accepted
+    2027-01-01T13:00 test B 400 accepted
+
+    2027-01-03 shut M
+    2027-01-03 total M 7
+    """
+  output = """
+    # North field
+    2027-01-01 meter M
+    2027-01-01 junction J M
+    2027-01-01 well A J
+    2027-01-01 well B M
+    2027-01-01 well C M
+    2027-01-01T12:00 shut B   # pump failed
+    2027-01-01 test A 100 accepted
+    2027-01-01T13:00 test B 400 accepted
+
+    2027-01-01 share A 300 via=M/J open=24:00 test=100
+    2027-01-01 share B 600 via=M open=12:00 test=400
+    2027-01-01 share C 0 via=M open=24:00 test=none
+    2027-01-03 shut M
+    2027-01-03 share A 0 via=M/J open=00:00 test=100
+    2027-01-03 share B 0 via=M open=00:00 test=400
+    2027-01-03 share C 0 via=M open=00:00 test=none
+    2027-01-03 unallocated M 7
+
+    """
+  with_tool(() => {
+    expect run_command("", input: input) == CommandResult { stdout: output }
+  })
+}
+
+test "rows come out while the input is still open" with scenarios {
+  with_tool(() => {
+    process = start_command("")
+    process.type_text("{field}2027-01-01 total M 5\n")
+    expect becomes_true(1s, () => process.stdout() == field)
+
+    process.type_text("2027-01-02 total M 6\n")
+    first = field + row_for_a("2027-01-01", 5)
+    expect becomes_true(1s, () => process.stdout() == first)
+
+    process.type_text("2027-01-02 close\n")
+    second = first + row_for_a("2027-01-02", 6) + "2027-01-02 close\n"
+    expect becomes_true(1s, () => process.stdout() == second)
+
+    process.close_input()
+    expect process.wait_for_exit(1s) == 0 and process.stdout() == second
+  })
+}
+
+table Mistake  | lines: Str             | message: Str {
+  earlier_day  | "2026-12-31 shut A"    | "5: 2026-12-31 is out of order, since it follows 2027-01-01"
+  second_total | "2027-01-01 total M 5" | "5: 'M' already has a total for 2027-01-01"
+  unknown_name | "2027-01-01 shut X"    | "5: there's no well, junction or meter named 'X'"
+  bad_syntax   | "2027-01-02 shut"      | "5: expected: DATE shut NAME"
+}
+
+test "a bad line stops the run, and the open day gets no rows" with scenarios {
+  mistake = each(Mistake.all)
+  with_tool(() => {
+    expect run_command("", input: "{field}2027-01-01 total M 5\n{mistake.lines}\n2027-01-09 close")
+      == CommandResult {
+        exit_code: 1,
+        stdout: field,
+        stderr: "wellshare: line {mistake.message}\n",
+      }
+  })
+}
+
+test "times can't go back, and a closed day stays closed" with scenarios {
+  with_tool(() => {
+    noon = "{field}2027-01-01T12:00 shut A\n"
+    expect run_command("", input: "{noon}2027-01-01T11:59 test A 1 accepted").stderr
+      == "wellshare: line 5: 11:59 is out of order, since it follows 12:00\n"
+    expect run_command("", input: "{noon}2027-01-01 open A").stderr
+      == "wellshare: line 5: a change with no time is at 00:00, which is out of order, since it follows 12:00\n"
+    expect run_command("", input: "{field}2027-01-01 close\n2027-01-01 total M 1").stderr
+      == "wellshare: line 5: 2027-01-01 is already closed\n"
+  })
+}
+
+test "the command line" with scenarios {
+  with_tool(() => {
+    expect run_command("in") == CommandResult { stdout: field + row_for_a("2027-01-01", 5) }
+    expect run_command(each("", "-"), input: "") == CommandResult {}
+    expect run_command("x")
+      == CommandResult { exit_code: 2, stderr: "wellshare: \"x\": no such file or folder\n" }
+    expect run_command("--help").stdout.contains("DATE total METER LITERS")
+  })
+}
