@@ -4,7 +4,7 @@ import time
 import ./entries { Entry, Liters, Minute, bad_line }
 import ./network { Id, Network }
 import ./rows
-import ./sharing
+import ./sharing { Carries }
 
 data Day {
   date: time.Date,
@@ -13,9 +13,11 @@ data Day {
   is_closed: Bool = false,
 }
 
-pub type Filter { network: Network, today: Day? }
+pub type Filter { network: Network, carries: Carries, today: Day? }
 
-pub fn Filter.new() -> Filter { Filter { network: Network.new(), today: none } }
+pub fn Filter.new() -> Filter {
+  Filter { network: Network.new(), carries: Carries.new(), today: none }
+}
 
 // After a failure the day is incomplete, so the caller has to stop, and mustn't close it.
 pub fn Filter.read_line<E>(edit self, bytes: [u8], print: fn(Str) fails E) {
@@ -51,7 +53,9 @@ pub fn Filter.close_day<E>(edit self, print: fn(Str) fails E) {
   today.is_closed = true
   for id, total in today.totals {
     meter = @network.trace(id)
-    rows.write(today.date, meter, sharing.allocate(meter, total), print)
+    allocation = sharing.allocate(meter, total, @carries)
+    @carries.add_remainders(meter, allocation.share)
+    rows.Writer { date: today.date, carries: @carries }.write(meter, allocation, print)
   }
 
   @network.start_next_day()

@@ -13,7 +13,7 @@ fn with_tool(scene: fn()) {
 }
 
 fn row_for_a(date: Str, liters: Int) -> Text {
-  "{date} share A {liters} via=M open=24:00 test=100\n"
+  "{date} share A {liters} via=M open=24:00 test=100 carry=+0.000\n"
 }
 
 test "totals are replaced when their day closes, and other lines are copied" with scenarios {
@@ -43,18 +43,33 @@ test "totals are replaced when their day closes, and other lines are copied" wit
     2027-01-01 test A 100 accepted
     2027-01-01T13:00 test B 400 accepted
 
-    2027-01-01 share A 300 via=M/J open=24:00 test=100
-    2027-01-01 share B 600 via=M open=12:00 test=400
-    2027-01-01 share C 0 via=M open=24:00 test=none
+    2027-01-01 share A 300 via=M/J open=24:00 test=100 carry=+0.000
+    2027-01-01 share B 600 via=M open=12:00 test=400 carry=+0.000
+    2027-01-01 share C 0 via=M open=24:00 test=none carry=+0.000
     2027-01-03 shut M
-    2027-01-03 share A 0 via=M/J open=00:00 test=100
-    2027-01-03 share B 0 via=M open=00:00 test=400
-    2027-01-03 share C 0 via=M open=00:00 test=none
+    2027-01-03 share A 0 via=M/J open=00:00 test=100 carry=+0.000
+    2027-01-03 share B 0 via=M open=00:00 test=400 carry=+0.000
+    2027-01-03 share C 0 via=M open=00:00 test=none carry=+0.000
     2027-01-03 unallocated M 7
 
     """
   with_tool(() => {
     expect run_command("", input: input) == CommandResult { stdout: output }
+  })
+}
+
+test "a remainder is carried into the next day" with scenarios {
+  setup = "{field}2027-01-01 well B M\n2027-01-01 test B 200 accepted\n"
+  output = """
+    2027-01-01 share A 3 via=M open=24:00 test=100 carry=+0.333
+    2027-01-01 share B 7 via=M open=24:00 test=200 carry=-0.333
+    2027-01-02 share A 4 via=M open=24:00 test=100 carry=-0.333
+    2027-01-02 share B 6 via=M open=24:00 test=200 carry=+0.333
+
+    """
+  with_tool(() => {
+    expect run_command("", input: "{setup}2027-01-01 total M 10\n2027-01-02 total M 10\n")
+      == CommandResult { stdout: setup + output }
   })
 }
 

@@ -40,6 +40,14 @@ pub fn split(liters: Int, parts: [Part], whole: Whole) -> List<Int> {
   shares
 }
 
+// What the part is owed that would get one more liter if the parts' sum were rounded up instead of
+// down. It's none if the sum is a whole number.
+pub fn next_in_line(parts: [Part], whole: Whole) -> Int? {
+  fractions = parts.sum(part => part.due % whole)
+  if fractions % whole == 0 { return none }
+  parts[queue(parts, whole)[Int(fractions / whole)]].owed
+}
+
 // The positions of the parts that can be rounded up, with the most owed first. Ties keep their
 // order.
 fn queue(parts: [Part], whole: Whole) -> List<Int> {

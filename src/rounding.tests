@@ -15,3 +15,9 @@ test "a junction that was itself rounded either way" {
   expect split(1, [part(1), part(1, 1)], 3) == [0, 1]
   expect split(0, [], 3).is_empty()
 }
+
+test "next in line is the first that rounding down leaves out" {
+  expect next_in_line([part(2, 5), part(3, 99), part(2, 7)], 3) == 5
+  expect next_in_line([part(1, 5), part(1, 7)], 3) == 7
+  expect next_in_line([part(1, 5), part(2, 7)], 3) is none
+}

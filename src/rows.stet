@@ -1,28 +1,32 @@
 // Writes the rows that replace a meter's total.
 import time
 import ./branches { Branch }
-import ./sharing { Allocation, Share }
+import ./sharing { Allocation, Carries, Share, billion }
 
-pub fn write<E>(date: time.Date, meter: Branch, allocation: Allocation, print: fn(Str) fails E) {
-  day = "{date}"
-  write_inlets(day, meter.name, meter, allocation.share, print)
+// What all the rows of one total have in common.
+pub data Writer { date: time.Date, carries: read Carries }
+
+pub fn Writer.write<E>(self, meter: Branch, allocation: Allocation, print: fn(Str) fails E) {
+  @write_inlets(meter.name, meter, allocation.share, print)
 
   // Even a total of zero gets this row, so that every total leaves a row behind.
   if meter.open_minutes == 0 {
-    print("{day} unallocated {meter.name} {allocation.unallocated}")
+    print("{@date} unallocated {meter.name} {allocation.unallocated}")
   }
 }
 
 // `path` runs from the meter to this junction.
-fn write_inlets<E>(day: Str, path: Str, junction: Branch, share: Share, print: fn(Str) fails E) {
+fn Writer.write_inlets<E>(self, path: Str, junction: Branch, share: Share, print: fn(Str) fails E) {
   for at, inlet in junction.inlets {
     inlet_share = share.inlets[at]
     match inlet.source {
-      :junction => write_inlets(day, "{path}/{inlet.name}", inlet, inlet_share, print)
+      :junction => @write_inlets("{path}/{inlet.name}", inlet, inlet_share, print)
       :well(rate) => {
         open = hours_and_minutes(Int(inlet.open_minutes))
         tested = if rate is some(liters) { "{liters}" } else { "none" }
-        print("{day} share {inlet.name} {inlet_share.liters} via={path} open={open} test={tested}")
+        carry = signed_liters(@carries.of(inlet.name))
+        details = "via={path} open={open} test={tested} carry={carry}"
+        print("{@date} share {inlet.name} {inlet_share.liters} {details}")
       }
     }
   }
@@ -31,3 +35,15 @@ fn write_inlets<E>(day: Str, path: Str, junction: Branch, share: Share, print: f
 pub fn hours_and_minutes(minutes: Int) -> Text {
   "{(minutes / 60).zero_pad(2)}:{(minutes % 60).zero_pad(2)}"
 }
+
+// Shows billionths of a liter to the nearest milliliter.
+fn signed_liters(billionths: Int) -> Text {
+  milliliter = billion / 1000
+  milliliters = (billionths.abs() + milliliter / 2) / milliliter
+  sign = if billionths < 0 and milliliters > 0 { "-" } else { "+" }
+  "{sign}{milliliters / 1000}.{(milliliters % 1000).zero_pad(3)}"
+}
+
+expect signed_liters(-1) == "+0.000"
+expect signed_liters(-666_666_667) == "-0.667"
+expect signed_liters(1_999_999_999) == "+2.000"

@@ -3,8 +3,23 @@ import ./branches { Branch, Weight }
 import ./entries { Liters }
 import ./rounding { Due, Part, Whole, is_rounding }
 
-// What a branch got, and what each of its inlets got, in the branch's order.
-pub data Share { liters: Int, inlets: List<Share> }
+// Remainders and carries are counted in billionths of a liter.
+pub const billion = 1_000_000_000
+
+// What a branch got, how far short of its exact share that is, and the same for each of its inlets.
+pub data Share { liters: Int, remainder: Int, inlets: List<Share> }
+
+// What rounding has kept from each well so far. It's negative for a well that has had too much.
+pub type Carries { by_well: Map<Text, Int> }
+
+pub fn Carries.new() -> Carries { Carries { by_well: Map() } }
+
+pub fn Carries.of(self, well: Str) -> Int { @by_well.get(well) else 0 }
+
+pub fn Carries.add_remainders(edit self, branch: Branch, share: Share) {
+  if branch.source is :well(_) { @by_well.get_or_insert(branch.name, 0) += share.remainder }
+  for at, inlet in branch.inlets { @add_remainders(inlet, share.inlets[at]) }
+}
 
 pub data Allocation { share: Share, unallocated: Liters }
 
@@ -21,6 +36,10 @@ fn weight(branch: Branch, basis: Basis) -> Weight {
 }
 
 fn Scale.due(self, branch: Branch) -> Due { @total * weight(branch, @basis) }
+
+fn Scale.remainder(self, branch: Branch, liters: Int) -> Int {
+  Int(((@due(branch) - liters * @whole) * billion).floor_div(@whole))
+}
 
 // At every junction the inlets add up to its share, and a branch that was shut all day has nothing.
 spec fn adds_up(share: Share, branch: Branch) -> Bool {
@@ -50,7 +69,8 @@ spec fn is_in_proportion(
     }
 }
 
-pub fn allocate(meter: Branch, total: Liters) -> Allocation {
+// The carries only decide who is rounded up, so the claims hold whatever they are.
+pub fn allocate(meter: Branch, total: Liters, carries: Carries) -> Allocation {
   claim result.share.liters + result.unallocated == total
   claim result.unallocated == if meter.open_minutes == 0 { total } else { 0 }
   claim adds_up(result.share, meter)
@@ -71,24 +91,25 @@ pub fn allocate(meter: Branch, total: Liters) -> Allocation {
     Scale { total: 0, basis: :by_hours, whole: 1 }
   }
 
-  Allocation { share: divide(meter, scale.total, scale), unallocated: total - scale.total }
+  Allocation { share: divide(meter, scale.total, scale, carries), unallocated: total - scale.total }
 }
 
-fn divide(branch: Branch, liters: Int, scale: Scale) -> Share {
+fn divide(branch: Branch, liters: Int, scale: Scale, carries: Carries) -> Share {
   proved require is_rounding(liters, scale.total * weight(branch, scale.basis), scale.whole)
   claim result.liters == liters
   claim adds_up(result, branch)
   claim is_in_proportion(result, branch, scale.total, scale.basis, scale.whole)
 
-  if branch.source is :well(_) { return Share { liters, inlets: [] } }
+  remainder = scale.remainder(branch, liters)
+  if branch.source is :well(_) { return Share { liters, remainder, inlets: [] } }
 
-  amounts = rounding.split(liters, inlet_parts(branch, scale), scale.whole)
+  amounts = rounding.split(liters, inlet_parts(branch, scale, carries), scale.whole)
   var inlets = List<Share>()
-  for at, inlet in branch.inlets { inlets.push(divide(inlet, amounts[at], scale)) }
-  Share { liters, inlets }
+  for at, inlet in branch.inlets { inlets.push(divide(inlet, amounts[at], scale, carries)) }
+  Share { liters, remainder, inlets }
 }
 
-fn inlet_parts(junction: Branch, scale: Scale) -> List<Part> {
+fn inlet_parts(junction: Branch, scale: Scale, carries: Carries) -> List<Part> {
   proved require junction.source is :junction
   claim result.size == junction.inlets.size
   claim every at, inlet in junction.inlets {
@@ -102,15 +123,20 @@ fn inlet_parts(junction: Branch, scale: Scale) -> List<Part> {
     invariant parts.sum(part => part.due)
       == scale.total * junction.inlets[..at].sum(done => weight(done, scale.basis))
 
-    parts.push(Part { due: scale.due(inlet), owed: owed(inlet, scale) })
+    parts.push(Part { due: scale.due(inlet), owed: owed(inlet, scale, carries) })
   }
 
   parts
 }
 
-const billion = 1_000_000_000
+// What the well is owed that would get the liter if this branch were rounded up, before it gets it.
+// Ranking junctions by that well sends each spare liter where it evens out the carries most.
+fn owed(branch: Branch, scale: Scale, carries: Carries) -> Int {
+  match branch.source {
+    :well(_) =>
+      carries.of(branch.name) + scale.remainder(branch, Int(scale.due(branch) / scale.whole))
 
-// What the branch would be owed if it were rounded down, in billionths of a liter.
-fn owed(branch: Branch, scale: Scale) -> Int {
-  Int(scale.due(branch) % scale.whole * billion / scale.whole)
+    // A share that's a whole number never joins the queue, so its rank doesn't matter.
+    :junction => rounding.next_in_line(inlet_parts(branch, scale, carries), scale.whole) else 0
+  }
 }

@@ -1,3 +1,4 @@
+import random
 import ./branches { junction, well }
 
 // Writes a tree of shares as in "10(7 3)".
@@ -6,7 +7,9 @@ fn outline(share: Share) -> Text {
   "{share.liters}({share.inlets.map(inlet => outline(inlet)).join(" ")})"
 }
 
-fn shares(meter: Branch, total: Liters) -> Text { outline(allocate(meter, total).share) }
+fn shares(meter: Branch, total: Liters) -> Text {
+  outline(allocate(meter, total, Carries.new()).share)
+}
 
 test "shares follow the test times the hours open" {
   north = junction("north", [well("A", 100, 1440), well("B", 400, 720)])
@@ -29,7 +32,7 @@ test "open wells with no estimate share by their hours" {
 }
 
 test "volume with no open well behind it is unallocated" {
-  allocation = allocate(junction("M", [well("A", 900, 0), junction("J", [])]), 7)
+  allocation = allocate(junction("M", [well("A", 900, 0), junction("J", [])]), 7, Carries.new())
   expect allocation.unallocated == 7 and outline(allocation.share) == "0(0 0)"
 }
 
@@ -37,4 +40,53 @@ test "the largest numbers are exact" {
   meter = junction("M", List.filled(3, well("A", entries.max_liters, 1440)))
   expect shares(meter, entries.max_liters)
     == "1000000000000(333333333334 333333333333 333333333333)"
+}
+
+fn next_day(meter: Branch, total: Liters, edit carries: Carries) -> Text {
+  share = allocate(meter, total, carries).share
+  carries.add_remainders(meter, share)
+  outline(share)
+}
+
+test "equal wells take turns at a spare liter, across junctions" {
+  pair = junction("J", [well("A", 1, 1440), well("B", 1, 1440)])
+  meter = junction("M", [pair, well("C", 1, 1440)])
+  var carries = Carries.new()
+  for _ in 0..10 {
+    expect next_day(meter, 1, edit carries) == "1(1(1 0) 0)"
+    expect next_day(meter, 1, edit carries) == "1(1(0 1) 0)"
+    expect next_day(meter, 1, edit carries) == "1(0(0 0) 1)"
+  }
+}
+
+test "a well that's due a hundredth of a liter a day gets one in a hundred days" {
+  meter = junction("M", [well("A", 999, 1440), junction("J", [well("B", 1, 1440)])])
+  var carries = Carries.new(), days = List<Text>()
+  for _ in 0..100 { days.push(next_day(meter, 10, edit carries)) }
+  expect days.count(day => day == "10(9 1(1))") == 1
+  expect days.count(day => day == "10(10 0(0))") == 99
+  expect carries.of("A") == 0 and carries.of("B") == 0
+}
+
+test "a carry waits while its well is shut, and follows it to another meter" {
+  (a, b, c) = (well("A", 1, 1440), well("B", 1, 1440), well("C", 1, 1440))
+  var carries = Carries.new()
+  expect next_day(junction("M", [a, b]), 1, edit carries) == "1(1 0)"
+  expect next_day(junction("M", [a, well("B", 1, 0)]), 1, edit carries) == "1(1 0)"
+  expect carries.of("B") == billion / 2
+  expect next_day(junction("N", [c, b]), 1, edit carries) == "1(0 1)"
+}
+
+test "carries stay under two liters through a long run of small totals" {
+  var rng = random.new(1), carries = Carries.new()
+  for _ in 0..500 {
+    var groups = List<Branch>()
+    for group in 0..3 {
+      wells = List.filled_by(4, n => well("{group}-{n}", 1 + n * n * 7, rng.below(3) * 720))
+      groups.push(junction("J{group}", wells))
+    }
+
+    _ = next_day(junction("M", groups), rng.below(20), edit carries)
+    expect carries.by_well.all((_, carry) => carry.abs() < 2 * billion)
+  }
 }
