@@ -13,10 +13,10 @@ data Day {
   is_closed: Bool = false,
 }
 
-pub type Filter { network: Network, carries: Carries, today: Day? }
+pub type Filter { network: Network, carries: Carries, today: Day?, shows_junctions: Bool }
 
-pub fn Filter.new() -> Filter {
-  Filter { network: Network.new(), carries: Carries.new(), today: none }
+pub fn Filter.new(shows_junctions: Bool) -> Filter {
+  Filter { network: Network.new(), carries: Carries.new(), today: none, shows_junctions }
 }
 
 // After a failure the day is incomplete, so the caller has to stop, and mustn't close it.
@@ -55,7 +55,8 @@ pub fn Filter.close_day<E>(edit self, print: fn(Str) fails E) {
     meter = @network.trace(id)
     allocation = sharing.allocate(meter, total, @carries)
     @carries.add_remainders(meter, allocation.share)
-    rows.Writer { date: today.date, carries: @carries }.write(meter, allocation, print)
+    writer = rows.Writer { date: today.date, carries: @carries, shows_junctions: @shows_junctions }
+    writer.write(meter, allocation, print)
   }
 
   @network.start_next_day()

@@ -1,4 +1,4 @@
-// wellshare [FILE]
+// wellshare [--junctions] [FILE]
 //
 // Copies a dated stream of oil field events to standard output, with each metered total replaced by
 // a row for each well.
@@ -23,13 +23,14 @@ import ./filter { Filter }
 // A DATE is 2027-01-31 or, except for total and close, 2027-01-31T06:30.
 data Options {
   file: cli.FileOrDash?,  // the stream to read, in place of standard input
+  junctions: Bool,        // also print a subtotal row for each junction
 }
 
 Options is cli.Cli { file as "FILE" }
 
 fn main() -> u8 {
   options = cli.read<Options>("wellshare") catch e { return cli.report(e) }
-  var stream = Filter.new(), line_number = 0
+  var stream = Filter.new(options.junctions), line_number = 0
   io.with_stdout(add => {
     io.reader_or_stdin(options.file?.path()).each_line(line => {
       line_number += 1

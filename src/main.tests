@@ -73,6 +73,26 @@ test "a remainder is carried into the next day" with scenarios {
   })
 }
 
+test "--junctions puts each junction's subtotal above what's behind it" with scenarios {
+  setup = """
+    {field}2027-01-01 junction J M
+    2027-01-01 junction K J
+    2027-01-01T06:00 route A K
+
+    """
+  output = """
+    2027-01-01 share A 2 via=M open=06:00 test=100 carry=+0.000
+    2027-01-01 subtotal J 6 via=M
+    2027-01-01 subtotal K 6 via=M/J
+    2027-01-01 share A 6 via=M/J/K open=18:00 test=100 carry=+0.000
+
+    """
+  with_tool(() => {
+    expect run_command("--junctions", input: "{setup}2027-01-01 total M 8")
+      == CommandResult { stdout: setup + output }
+  })
+}
+
 test "rows come out while the input is still open" with scenarios {
   with_tool(() => {
     process = start_command("")

@@ -4,7 +4,7 @@ import ./branches { Branch }
 import ./sharing { Allocation, Carries, Share, billion }
 
 // What all the rows of one total have in common.
-pub data Writer { date: time.Date, carries: read Carries }
+pub data Writer { date: time.Date, carries: read Carries, shows_junctions: Bool }
 
 pub fn Writer.write<E>(self, meter: Branch, allocation: Allocation, print: fn(Str) fails E) {
   @write_inlets(meter.name, meter, allocation.share, print)
@@ -20,7 +20,13 @@ fn Writer.write_inlets<E>(self, path: Str, junction: Branch, share: Share, print
   for at, inlet in junction.inlets {
     inlet_share = share.inlets[at]
     match inlet.source {
-      :junction => @write_inlets("{path}/{inlet.name}", inlet, inlet_share, print)
+      :junction => {
+        if @shows_junctions {
+          print("{@date} subtotal {inlet.name} {inlet_share.liters} via={path}")
+        }
+
+        @write_inlets("{path}/{inlet.name}", inlet, inlet_share, print)
+      }
       :well(rate) => {
         open = hours_and_minutes(Int(inlet.open_minutes))
         tested = if rate is some(liters) { "{liters}" } else { "none" }
