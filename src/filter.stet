@@ -51,8 +51,9 @@ pub fn Filter.close_day<E>(edit self, print: fn(Str) fails E) {
   if today.is_closed { return }
 
   today.is_closed = true
-  for id, total in today.totals {
-    meter = @network.trace(id)
+
+  // Tracing can fail, so it's all done before the first row is printed.
+  for (meter, total) in today.totals.map((id, total) => (@network.trace(id), total)) {
     allocation = sharing.allocate(meter, total, @carries)
     @carries.add_remainders(meter, allocation.share)
     writer = rows.Writer { date: today.date, carries: @carries, shows_junctions: @shows_junctions }

@@ -6,6 +6,9 @@ import ./branches { Branch }
 import ./entries { Change, Liters, Minute, Verdict, bad_line }
 import ./minutes { Minutes, all_day, no_minutes }
 
+// The walks over a tree are recursive, and a much deeper one would overflow the stack.
+const max_levels = 4096
+
 pub type Id = index of Network.nodes
 type Kind = meter | junction | well
 
@@ -60,11 +63,17 @@ pub fn Network.start_next_day(edit self) {
 }
 
 // All that was piped to the meter today, with each junction's inlets in the order they were added.
-pub fn Network.trace(self, meter: Id) -> Branch { @trace_from(meter, all_day, all_day) }
+pub fn Network.trace(self, meter: Id) -> Branch {
+  @trace_from(meter, all_day, all_day) catch TooDeep(_) {
+    fail bad_line("the network behind '{@nodes[meter].name}' is more than {max_levels} levels deep")
+  }
+}
 
 // `piped` is when the node led to the meter by the way that we came, and `clear` is the part of
 // that when nothing on the way was shut.
 fn Network.trace_from(self, id: Id, piped: Minutes, clear: Minutes) -> Branch {
+  max_depth max_levels
+
   node = @nodes[id]
   flowing = clear.intersection(node.open_today)
   if node.kind is :well { return branches.well(node.name, node.rate, flowing.count()) }
