@@ -18,3 +18,23 @@
    up or down to a whole liter.
 5. What rounding takes from a well or gives to it is carried forward with that well.
 6. A day's rows come out as soon as the day closes, and never from a day that had a bad line.
+
+## Other rules
+- Every day has 24 hours. There are no time zones or clock changes.
+- A total covers only its own date. A meter with no total on a day gets no rows for it, and its
+  carries don't change.
+- A meter takes one total a day, and a closed day takes no more lines.
+- Rows follow the order of the day's totals, and then the order in which wells and junctions were
+  added. That order also settles a tie for a spare liter.
+- A junction is ranked for a spare liter by what's owed to the well that would receive it.
+- A share that's exactly a whole number is never rounded, whatever its well is owed.
+- A carry stays with its well through shutdowns and reroutings, even to another meter. It's kept to
+  a billionth of a liter, and a row shows it as it stands after that meter's total.
+- Shutting what's shut, or opening what's open, changes nothing. Opening a junction doesn't open a
+  well that was itself shut.
+- Wells, junctions and meters share one set of names, in which case matters. A name has no slash,
+  space or control character, and has to be added before it's used. Nothing is ever removed, so a
+  well that's shut for good keeps getting rows of zero.
+- A routing that would make a loop is refused. So is a day with a total whose network is more than
+  4,096 levels deep, counting the meter and the well.
+- A comment on a total's line goes with the total, and isn't copied.
