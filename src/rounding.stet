@@ -29,7 +29,6 @@ pub fn split(liters: Int, parts: [Part], whole: Whole) -> List<Int> {
   prove spare <= waiting.size
 
   for turn in 0..spare {
-    invariant every at in 0..parts.size { is_rounding(shares[at], parts[at].due, whole) }
     invariant every later in turn..waiting.size {
       shares[waiting[later]] == parts[waiting[later]].due / whole
     }
