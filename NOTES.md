@@ -27,6 +27,8 @@
 - Rows follow the order of the day's totals, and then the order in which wells and junctions were
   added. That order also settles a tie for a spare liter.
 - A junction is ranked for a spare liter by what's owed to the well that would receive it.
+- A well that reached a meter by several ways in a day has each row rounded by itself, so its day's
+  sum can be off by up to a liter for each row. Its carry takes up the difference.
 - A share that's exactly a whole number is never rounded, whatever its well is owed.
 - A carry stays with its well through shutdowns and reroutings, even to another meter. It's kept to
   a billionth of a liter, and a row shows it as it stands after that meter's total.

@@ -82,7 +82,8 @@ Proved, for any tree of wells with their tests and hours, any total and any carr
 - A well with no time open gets nothing.
 - The whole total is unallocated if no well was open, and none of it otherwise.
 - Every well's and junction's share is its exact proportion of the total, rounded up or down. The
-  proportion is by test times hours, or by hours alone if all those estimates are zero.
+  proportion is by test times hours, or by hours alone if all those estimates are zero. For one
+  that was rerouted, that holds for each of its rows.
 
 Only tested: reading the lines, working out each day's tree, hours and tests from them, closing
 days, the carries and who gets a spare liter, and printing the rows. The main test compares the
