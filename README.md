@@ -87,7 +87,7 @@ Proved, for any tree of wells with their tests and hours, any total and any carr
 
 Only tested: reading the lines, working out each day's tree, hours and tests from them, closing
 days, the carries and who gets a spare liter, and printing the rows. The main test compares the
-printed rows with an hour-by-hour model on generated streams. Carries stay under two liters in the
+printed rows with a minute-by-minute model on generated streams. Carries stay under two liters in the
 test that measures them, but no bound is proved. Overflow and indexes are checked at run time.
 
 A year of 10,000 wells takes about 5 seconds and 13 MB. Memory grows with the network, by about 1 KB

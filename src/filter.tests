@@ -1,21 +1,27 @@
-// Checks the printed rows against a model that follows every well's oil downstream, hour by hour.
+// Checks the printed rows against a model that follows every well's oil downstream, to the minute.
 // The model shares no code with the program.
+import random
 
-type Meter = m | n
-type Junction = j | k | l
-type Well = a | b | c | d
+// A run starts without o, p, e and f, which are added when a step first pipes them.
+type Meter = m | n | o
+type Junction = j | k | l | p
+type Well = a | b | c | d | e | f
 type Outlet = meter(Meter) | junction(Junction)
 type Valve = well(Well) | junction(Junction)
-type Hours = Int where 1 <= it <= 30
+type Hours = Int where 0 <= it <= 30
+type PartOfHour = Int where 0 <= it < 60
+type Days = Int where 1 <= it <= 3
 type Volume = Int where 0 <= it <= 1000
 
 type Step =
-  | wait(Hours)
+  | wait(Hours, PartOfHour)
   | shut(Valve)
   | open(Valve)
-  | route(Valve, Outlet)
+  | pipe(Valve, Outlet)
   | test(Well, Volume, is_accepted: Bool)
+  | total(Meter, Volume)
   | end_day(Volume, Volume?)
+  | end_day_without_close(days_later: Days)
 
 fn Outlet.label(self) -> Str {
   match self {
@@ -32,13 +38,16 @@ fn Valve.label(self) -> Str {
 }
 
 type Model {
+  added: List<Text> = [],
   outlets: Map<Text, Text> = Map(),
   shut: Set<Text> = Set(),
   rates: Map<Text, Int> = Map(),
   day: Int = 0,
-  hour: Int = 0,
-  hours_open: Map<Text, Int> = Map(),  // By the whole way from a meter to a well, such as m/j/a.
-  owed: Map<Text, F64> = Map(),        // Each well's exact shares so far, less its rows.
+  minute: Int = 0,
+  totals: Map<Text, Int> = Map(),
+  minutes_open: Map<Text, Int> = Map(),  // By the whole way from a meter to a well, such as m/j/a.
+  junction_ways: Set<Text> = Set(),
+  owed: Map<Text, F64> = Map(),  // Each well's exact shares so far, less its rows.
 }
 
 // The names from the meter up to this one.
@@ -46,17 +55,24 @@ fn Model.way_to(self, name: Str) -> List<Text> {
   if @outlets.get(name) is some(outlet) { @way_to(outlet) + ["{name}"] } else { ["{name}"] }
 }
 
-fn Model.run_until(edit self, hour: Int) {
-  for _ in @hour..hour {
-    for well in Well.all {
-      way = @way_to(well.name)
-      is_open = not way.any(name => @shut.has(name))
-      @hours_open.get_or_insert(way.join("/"), 0) += if is_open { 1 } else { 0 }
+fn Model.run_until(edit self, minute: Int) {
+  if minute == @minute { return }
+  for name in @outlets.keys() {
+    way = @way_to(name)
+    if Well.from_name(name) is none {
+      @junction_ways.add(way.join("/"))
+    } else {
+      is_open = not way.any(place => @shut.has(place))
+      @minutes_open.get_or_insert(way.join("/"), 0) += if is_open { minute - @minute } else { 0 }
     }
   }
 
-  @hour = hour
+  @minute = minute
 }
+
+fn clock(minutes: Int) -> Text { "{(minutes / 60).zero_pad(2)}:{(minutes % 60).zero_pad(2)}" }
+
+fn Model.now(self) -> Text { "{@date()}T{clock(@minute)}" }
 
 fn Model.date(self) -> Text {
   first = time.Date.of(2027, 12, 25) else panic("that's a date")
@@ -70,9 +86,9 @@ fn last_name(way: Str) -> Str { way.split('/').last() else panic("a way has a na
 // The weight of all the wells at or behind a place.
 fn Model.weight(self, place: Str, uses_tests: Bool) -> Int {
   var sum = 0
-  for way, hours in @hours_open {
+  for way, minutes in @minutes_open {
     rate = if uses_tests { @rates.get(last_name(way)) else 0 } else { 1 }
-    if is_behind(way, place) { sum += hours * rate }
+    if is_behind(way, place) { sum += minutes * rate }
   }
 
   sum
@@ -103,8 +119,9 @@ fn Row.way(self) -> Text {
 fn Model.check_total(edit self, meter: Str, total: Int, all_rows: [Row]) {
   found = all_rows.filter(row => is_behind(row.way(), meter))
   wells = found.filter(row => row.kind == "share")
-  expect wells.map(row => row.way()).sorted()
-    == @hours_open.keys().filter(way => is_behind(way, meter)).sorted()
+  ways = (@minutes_open.keys() + @junction_ways.keys()).filter(way => is_behind(way, meter))
+  expect found.filter(row => row.kind != "unallocated").map(row => row.way())
+    == ways.sorted_by(way => way.split('/').map(name => @added.find(name) else panic("not added")))
 
   any_open = @weight(meter, false) > 0
   unallocated = found.filter(row => row.kind == "unallocated").map(row => row.liters)
@@ -124,7 +141,7 @@ fn Model.check_total(edit self, meter: Str, total: Int, all_rows: [Row]) {
   }
 
   for row in wells {
-    expect row.details["open"] == "{@hours_open[row.way()].zero_pad(2)}:00"
+    expect row.details["open"] == clock(@minutes_open[row.way()])
     expect row.details["test"] == if @rates.get(row.name) is some(rate) { "{rate}" } else { "none" }
     expect row.details["carry"].to_float() is some(carry)
       and (carry - @owed[row.name]).abs() < 0.000501
@@ -138,74 +155,136 @@ fn Filter.feed(edit self, line: Str) -> List<Text> {
   printed
 }
 
-fn Model.end_day(edit self, totals: [(Str, Int)], edit filter: Filter) {
-  @run_until(24)
-  for (meter, total) in totals {
-    expect filter.feed("{@date()} total {meter} {total}").is_empty()
+fn Filter.expect_copied(edit self, line: Str) { expect @feed(line) == [line] }
+
+fn Filter.expect_refused(edit self, line: Str) {
+  expect @read_line(line, _ => panic("a refused line prints nothing")) fails entries.BadLine { .. }
+}
+
+fn Model.add(edit self, name: Str, outlet: Str?, edit filter: Filter) {
+  @added.push(name)
+  target = outlet else return filter.expect_copied("{@now()} meter {name}")
+  @outlets[name] = target
+  kind = if Well.from_name(name) is none { "junction" } else { "well" }
+  filter.expect_copied("{@now()} {kind} {name} {target}")
+}
+
+fn Model.pipe(edit self, name: Str, outlet: Outlet, edit filter: Filter) {
+  target = outlet.label()
+  if not @added.has(target) {
+    @add(target, if outlet is :junction(_) { "m" } else { none }, edit filter)
   }
 
-  var printed = filter.feed("{@date()} close")
-  expect printed.pop() == "{@date()} close" and printed.all(line => line.starts_with(@date()))
-  found = printed.map(line => read_row(line))
-  expect found.all(row => totals.any(((meter, _)) => is_behind(row.way(), meter)))
-  for (meter, total) in totals { @check_total(meter, total, found) }
+  if not @added.has(name) { return @add(name, target, edit filter) }
 
-  @day += 1
-  @hour = 0
-  @hours_open = Map()
+  line = "{@now()} route {name} {target}"
+  if @way_to(target).has(name) { return filter.expect_refused(line) }
+  @outlets[name] = target
+  filter.expect_copied(line)
+}
+
+fn Model.give_total(edit self, meter: Str, total: Int, edit filter: Filter) {
+  line = "{@date()} total {meter} {total}"
+  if @totals.has(meter) or not @added.has(meter) { return filter.expect_refused(line) }
+  @totals[meter] = total
+  expect filter.feed(line).is_empty()
+}
+
+// Ends the day with `line`, which has to come out after the day's rows.
+fn Model.end_day(edit self, line: Str, days_later: Int, edit filter: Filter) {
+  @run_until(24 * 60)
+  var printed = filter.feed(line)
+  expect printed.pop() == line and printed.all(text => text.starts_with(@date()))
+  found = printed.map(text => read_row(text))
+  var meters = found.map(row => "{row.way().cut('/').0}")
+  meters.dedup()
+  expect meters == @totals.keys()
+  for meter, total in copy @totals { @check_total(meter, total, found) }
+
+  @day += days_later
+  @minute = 0
+  @totals = Map()
+  @minutes_open = Map()
+  @junction_ways = Set()
 }
 
 fn Model.take_step(edit self, step: Step, edit filter: Filter) {
-  now = "{@date()}T{@hour.zero_pad(2)}:00"
   match step {
-    :wait(hours) => @run_until(min(@hour + hours, 23))
-    :shut(valve) => {
-      @shut.add(valve.label())
-      _ = filter.feed("{now} shut {valve.label()}")
+    :wait(hours, minutes) => @run_until(min(@minute + hours * 60 + minutes, 24 * 60 - 1))
+    :shut(valve) | :open(valve) => {
+      name = valve.label()
+      line = "{@now()} {if step is :shut(_) { "shut" } else { "open" }} {name}"
+      if not @added.has(name) { return filter.expect_refused(line) }
+      if step is :shut(_) { @shut.add(name) } else { @shut.retain(other => other != name) }
+      filter.expect_copied(line)
     }
-    :open(valve) => {
-      @shut.retain(name => name != valve.label())
-      _ = filter.feed("{now} open {valve.label()}")
-    }
-    :route(valve, outlet) => {
-      line = "{now} route {valve.label()} {outlet.label()}"
-      if @way_to(outlet.label()).has(valve.label()) {
-        expect filter.feed(line) fails entries.BadLine { .. }
-        return
-      }
-
-      @outlets[valve.label()] = outlet.label()
-      _ = filter.feed(line)
-    }
+    :pipe(valve, outlet) => @pipe(valve.label(), outlet, edit filter)
     :test(well, rate, is_accepted) => {
+      verdict = if is_accepted { "accepted" } else { "rejected" }
+      line = "{@now()} test {well.name} {rate} {verdict}"
+      if not @added.has(well.name) { return filter.expect_refused(line) }
       if is_accepted { @rates[well.name] = rate }
-      _ = filter.feed(
-        "{now} test {well.name} {rate} {if is_accepted { "accepted" } else { "rejected" }}"
-      )
+      filter.expect_copied(line)
     }
-    :end_day(at_m, some(at_n)) => @end_day([("n", at_n), ("m", at_m)], edit filter)
-    :end_day(at_m, none) => @end_day([("m", at_m)], edit filter)
+    :total(meter, liters) => @give_total(meter.name, liters, edit filter)
+    :end_day(at_m, at_n) => {
+      if at_n is some(liters) { @give_total("n", liters, edit filter) }
+      @give_total("m", at_m, edit filter)
+      @end_day("{@date()} close", 1, edit filter)
+    }
+    :end_day_without_close(days_later) => {
+      later = Model { day: @day + days_later }
+      @end_day("{later.date()} test a 1 rejected", days_later, edit filter)
+    }
   }
 }
 
-test "the rows agree with an hour-by-hour model" (steps: List<Step>) {
+fn check_against_model(steps: [Step]) {
   var filter = Filter.new(shows_junctions: true), model = Model {}
-  for meter in Meter.all { _ = filter.feed("{model.date()} meter {meter.name}") }
-  for (kind, name, outlet) in [
-    ("junction", "j", "m"),
-    ("junction", "k", "j"),
-    ("junction", "l", "n"),
-    ("well", "a", "k"),
-    ("well", "b", "j"),
-    ("well", "c", "m"),
-    ("well", "d", "l"),
+  for meter in ["m", "n"] { model.add(meter, none, edit filter) }
+  for (name, outlet) in [
+    ("j", "m"),
+    ("k", "j"),
+    ("l", "n"),
+    ("a", "k"),
+    ("b", "j"),
+    ("c", "m"),
+    ("d", "l"),
   ] {
-    model.outlets[name] = outlet
-    _ = filter.feed("{model.date()} {kind} {name} {outlet}")
+    model.add(name, outlet, edit filter)
   }
 
   for step in steps { model.take_step(step, edit filter) }
-  model.end_day([("m", 101), ("n", 7)], edit filter)
+  model.give_total("m", 101, edit filter)
+  model.give_total("n", 7, edit filter)
+  model.end_day("{model.date()} close", 1, edit filter)
+}
+
+test "the rows agree with the model" (steps: List<Step>) { check_against_model(steps) }
+
+// Generated lists are short, and leave most wells untested. These steps mostly keep wells open and
+// tested, and move them several times a day.
+fn busy_step(edit rng: random.Rng) -> Step {
+  well = Well.all[rng.below(Well.all.size)]
+  meter = Meter.all[rng.below(Meter.all.size)]
+  junction = Junction.all[rng.below(Junction.all.size)]
+  valve: Valve = if rng.below(3) == 0 { :junction(junction) } else { :well(well) }
+  match rng.below(20) {
+    0..=4 => :wait(rng.below(6), rng.below(60))
+    5 => :shut(valve)
+    6..=8 => :open(valve)
+    9..=11 => :pipe(valve, :junction(junction))
+    12 => :pipe(valve, :meter(meter))
+    13..=14 => :test(well, rng.below(12), is_accepted: rng.below(4) > 0)
+    15..=16 => :total(meter, rng.below(30))
+    17 => :end_day_without_close(1 + rng.below(3))
+    else => :end_day(rng.below(30), rng.below(30))
+  }
+}
+
+test "the rows agree with the model through weeks of busy days" (seed: u64) {
+  var rng = random.new(seed)
+  check_against_model(List.filled_by(120, _ => busy_step(edit rng)))
 }
 
 const every_kind_of_line = """
