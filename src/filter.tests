@@ -47,7 +47,8 @@ type Model {
   totals: Map<Text, Int> = Map(),
   minutes_open: Map<Text, Int> = Map(),  // By the whole way from a meter to a well, such as m/j/a.
   junction_ways: Set<Text> = Set(),
-  owed: Map<Text, F64> = Map(),  // Each well's exact shares so far, less its rows.
+  owed: Map<Text, F64> = Map(),             // Each well's exact shares so far, less its rows.
+  billionths_owed: Map<Text, Int> = Map(),  // The same, as finely as it's kept, to settle ties.
 }
 
 // The names from the meter up to this one.
@@ -140,11 +141,43 @@ fn Model.check_total(edit self, meter: Str, total: Int, all_rows: [Row]) {
     }
   }
 
+  if any_open { @check_spare_liters(found, total, uses_tests, whole) }
   for row in wells {
     expect row.details["open"] == clock(@minutes_open[row.way()])
     expect row.details["test"] == if @rates.get(row.name) is some(rate) { "{rate}" } else { "none" }
     expect row.details["carry"].to_float() is some(carry)
       and (carry - @owed[row.name]).abs() < 0.000501
+  }
+}
+
+// A liter could move from one well's row to another's if all that it would leave was rounded up,
+// and all that it would enter was rounded down. Then the well that has it must have been owed more,
+// or as much and come first. Only one way of rounding a total passes this.
+fn Model.check_spare_liters(edit self, found: [Row], total: Int, uses_tests: Bool, whole: Int) {
+  dues = Map.of(found, row => (row.way(), total * @weight(row.way(), uses_tests)))
+  shortfalls = Map.of(found, row => (row.way(), dues[row.way()] - row.liters * whole))
+  wells = found.filter(row => row.kind == "share").map(row => row.way())
+  ranks = wells.map(way => {
+    (@billionths_owed.get(last_name(way)) else 0) + dues[way] % whole * 1_000_000_000 / whole
+  })
+
+  for from, giver in wells {
+    for to, taker in wells {
+      could_move = from != to and shortfalls.all((place, shortfall) => {
+        match (is_behind(giver, place), is_behind(taker, place)) {
+          (true, false) => shortfall < 0
+          (false, true) => shortfall > 0
+          else => true
+        }
+      })
+
+      if could_move { expect (ranks[from], -from) > (ranks[to], -to) }
+    }
+  }
+
+  for way in wells {
+    @billionths_owed.get_or_insert(last_name(way), 0) += (shortfalls[way]
+      * 1_000_000_000).floor_div(whole)
   }
 }
 
