@@ -58,6 +58,37 @@ test "totals are replaced when their day closes, and other lines are copied" wit
   })
 }
 
+test "a total is never copied, however its line is written" with scenarios {
+  indent = each("", " \t")
+  gap = each(" ", "\t ")
+  tail = each("", " ", "\r", " # read at noon", "\t#", " #2027-01-01 total M 6")
+  liters = each(0, 5)
+  total = "{indent}2027-01-01{gap}total{gap}M{gap}{liters}{tail}\n"
+  with_tool(() => {
+    expect run_command("", input: field + total)
+      == CommandResult { stdout: field + row_for_a("2027-01-01", liters) }
+  })
+}
+
+test "any other line is copied as it was written" with scenarios {
+  entry = each(
+    "",
+    "# 2027-01-01 total M 5",
+    "2027-01-01 meter total",
+    "2027-01-01  junction J M",
+    "2027-01-01 well B#2\tM",
+    "2027-01-01T06:00 route A M",
+    "2027-01-01 shut A",
+    "2027-01-02 open A",
+    "2027-01-01 test A 007 rejected",
+    "2027-01-01 close",
+  )
+  input = "{field}{each("", " \t")}{entry}{each("", " ", " # a total, später")}\n"
+  with_tool(() => {
+    expect run_command("", input: input) == CommandResult { stdout: input }
+  })
+}
+
 test "a remainder is carried into the next day" with scenarios {
   setup = "{field}2027-01-01 well B M\n2027-01-01 test B 200 accepted\n"
   output = """
