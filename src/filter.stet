@@ -47,6 +47,9 @@ pub fn Filter.read_line<E>(edit self, bytes: [u8], print: fn(Str) fails E) {
 
 // Prints the rows for the current day's totals, unless that's been done.
 pub fn Filter.close_day<E>(edit self, print: fn(Str) fails E) {
+  // A day that's refused has none of its rows written.
+  claim if fails entries.BadLine(_) { rows.Writer.write never called }
+
   edit today = @today else return
   if today.is_closed { return }
 

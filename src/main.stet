@@ -7,6 +7,7 @@ import io
 import system
 import ./entries
 import ./filter { Filter }
+import ./rows
 
 // Shares each day's metered oil among the wells. Each line of input is one of these:
 //
@@ -29,6 +30,9 @@ data Options {
 Options is cli.Cli { file as "FILE" }
 
 fn main() -> u8 {
+  // Once a line has been refused, no row is written.
+  claim before rows.Writer.write { Filter.read_line never failed }
+
   options = cli.read<Options>("wellshare") catch e { return cli.report(e) }
   var stream = Filter.new(options.junctions), line_number = 0
   io.with_stdout(add => {

@@ -162,6 +162,21 @@ test "a bad line stops the run, and the open day gets no rows" with scenarios {
   })
 }
 
+test "a day that's refused as it closes prints no rows, even for a sound meter" with scenarios {
+  var setup = "{field}2027-01-01 meter J0\n"
+  for level in 1..=4096 { setup.add("2027-01-01 junction J{level} J{level - 1}\n") }
+  totals = "2027-01-01 total M 5\n2027-01-02 total M 6\n2027-01-02 total J0 7\n"
+  (ending, line_number) = each(("", 4103), ("2027-01-02 close", 4104), ("2027-01-03 shut A", 4104))
+  problem = "the network behind 'J0' is more than 4096 levels deep"
+  with_tool(() => {
+    expect run_command("", input: setup + totals + ending) == CommandResult {
+      exit_code: 1,
+      stdout: setup + row_for_a("2027-01-01", 5),
+      stderr: "wellshare: line {line_number}: {problem}\n",
+    }
+  })
+}
+
 test "times can't go back, and a closed day stays closed" with scenarios {
   with_tool(() => {
     noon = "{field}2027-01-01T12:00 shut A\n"
