@@ -9,6 +9,10 @@
   where no well is open.
 - **When does a test start to count?** For now, for the whole of the day on which it's accepted.
   Days that have closed are never restated.
+- **Should a rerouted well's carry count once, or for each of its rows?** For now for each, so a
+  well that's owed one liter can get a spare liter on every row that day, and repay them later.
+  Counting it once would keep such carries smaller, but would change past days' rows whenever a
+  stream is run again.
 
 ## Rules that must always hold
 1. No liter is made or lost: at the meter and at every junction, the shares add up exactly.

@@ -70,6 +70,11 @@ starts a comment.
 Each share is rounded up or down, and spare liters go to the wells that are owed most. Nothing is
 saved between runs, so to keep the carries, run the stream from its start.
 
+A carry has no fixed limit. All of a rerouted well's rows are ranked by the carry that it had before
+that total, so they can all be rounded up at once: a well that visits six junctions a day can get
+five liters ahead, which it then pays back. Shutdowns can build one up too, if wells that are owed
+oil keep being open only beside each other.
+
 A bad line stops the run with its line number and exit code 1. Days that had closed are already
 printed, and the open day gets no rows. A wrong option, or failed input or output, exits with 2.
 
@@ -87,8 +92,7 @@ Proved, for any tree of wells with their tests and hours, any total and any carr
 
 Only tested: reading the lines, working out each day's tree, hours and tests from them, closing
 days, the carries and who gets a spare liter, and printing the rows. The main test compares the
-printed rows with a minute-by-minute model on generated streams. Carries stay under two liters in the
-test that measures them, but no bound is proved. Overflow and indexes are checked at run time.
+printed rows with a minute-by-minute model on generated streams. Overflow and indexes are checked at run time.
 
 A year of 10,000 wells takes about 5 seconds and 13 MB. Memory grows with the network, by about 1 KB
 a well, and not with the length of the stream.

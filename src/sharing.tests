@@ -77,7 +77,7 @@ test "a carry waits while its well is shut, and follows it to another meter" {
   expect next_day(junction("N", [c, b]), 1, edit carries) == "1(0 1)"
 }
 
-test "carries stay under two liters through a long run of small totals" {
+test "twelve wells that stay put keep their carries under two liters for 500 days" {
   var rng = random.new(1), carries = Carries.new()
   for _ in 0..500 {
     var groups = List<Branch>()
@@ -89,4 +89,38 @@ test "carries stay under two liters through a long run of small totals" {
     _ = next_day(junction("M", groups), rng.below(20), edit carries)
     expect carries.by_well.all((_, carry) => carry.abs() < 2 * billion)
   }
+}
+
+test "a well that visits six junctions a day can be five liters ahead, and pays it back" {
+  stops = List.filled_by(6, n => junction("J{n}", [well("W{n}", 13, 1440), well("X", 8, 240)]))
+  meter = junction("M", stops)
+  var carries = Carries.new()
+
+  // X's exact share is 66 * 8 / 86 liters a day, which is 264 in 43 days.
+  for _ in 0..20 {
+    var liters = 0, lowest = 0
+    for _ in 0..43 {
+      share = allocate(meter, 66, carries).share
+      carries.add_remainders(meter, share)
+      liters += share.inlets.sum(stop => stop.inlets[1].liters)
+      lowest = min(lowest, carries.of("X"))
+    }
+
+    expect liters == 264 and lowest / (billion / 1000) == -5023
+  }
+}
+
+// Two equal wells share one liter while the rest are shut, and the losers go on to meet each other.
+// Whoever is chosen, one of them is owed half a liter more, so no rule could put a limit on
+// carries.
+test "shutdowns alone can raise a carry by half a liter each time the field doubles" {
+  var carries = Carries.new(), losers = List.filled_by(64, n => "W{n}")
+  while losers.size > 1 {
+    losers = losers.chunks(2).map(pair => {
+      meter = junction("M", pair.map(name => well(name, 1, 1440)))
+      if next_day(meter, 1, edit carries) == "1(1 0)" { copy pair[1] } else { copy pair[0] }
+    })
+  }
+
+  expect carries.of(losers[0]) == 3 * billion
 }
