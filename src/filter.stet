@@ -45,10 +45,19 @@ pub fn Filter.read_line<E>(edit self, bytes: [u8], print: fn(Str) fails E) {
   print(line)
 }
 
+spec fn are_latest(carries: Carries, at_start: Carries) -> Bool {
+  (Carries.settle never called and identical(carries, at_start))
+    or (last Carries.settle(settled, _, _) returned _ and identical(carries, settled))
+}
+
 // Prints the rows for the current day's totals, unless that's been done.
 pub fn Filter.close_day<E>(edit self, print: fn(Str) fails E) {
   // A day that's refused has none of its rows written.
   claim if fails entries.BadLine(_) { rows.Writer.write never called }
+
+  // Each total is divided by the carries that the one before it left, and those are what's kept.
+  claim before Carries.settle(carries, _, _) { are_latest(carries, old @carries) }
+  claim are_latest(@carries, old @carries)
 
   edit today = @today else return
   if today.is_closed { return }
@@ -57,8 +66,7 @@ pub fn Filter.close_day<E>(edit self, print: fn(Str) fails E) {
 
   // Tracing can fail, so it's all done before the first row is printed.
   for (meter, total) in today.totals.map((id, total) => (@network.trace(id), total)) {
-    allocation = sharing.allocate(meter, total, @carries)
-    @carries.add_remainders(meter, allocation.share)
+    allocation = @carries.settle(meter, total)
     writer = rows.Writer { date: today.date, carries: @carries, shows_junctions: @shows_junctions }
     writer.write(meter, allocation, print)
   }

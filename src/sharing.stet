@@ -16,9 +16,48 @@ pub fn Carries.new() -> Carries { Carries { by_well: Map() } }
 
 pub fn Carries.of(self, well: Str) -> Int { @by_well.get(well) else 0 }
 
-pub fn Carries.add_remainders(edit self, branch: Branch, share: Share) {
+// The sum of the remainders on all of one well's rows.
+spec fn remainders_of(well: Str, branch: Branch, share: Share) -> Int {
+  own = if branch.source is :well(_) and branch.name == well { share.remainder } else { 0 }
+  own + inlet_remainders_of(well, branch, share, branch.inlets.size)
+}
+
+// The same, behind the first `count` inlets.
+spec fn inlet_remainders_of(well: Str, branch: Branch, share: Share, count: Int) -> Int {
+  if count <= 0 or count > branch.inlets.size or count > share.inlets.size { return 0 }
+  inlet_remainders_of(well, branch, share, count - 1)
+    + remainders_of(well, branch.inlets[count - 1], share.inlets[count - 1])
+}
+
+// Divides a total by these carries, and adds to them what its rounding leaves over.
+pub fn Carries.settle(edit self, meter: Branch, total: Liters) -> Allocation {
+  claim result == allocate(meter, total, old self)
+
+  // Each well's carry changes by its own remainders, and by nothing else.
+  claim every well: Text {
+    @of(well) == (old self).of(well) + remainders_of(well, meter, result.share)
+  }
+
+  allocation = allocate(meter, total, self)
+  @add_remainders(meter, allocation.share)
+  allocation
+}
+
+fn Carries.add_remainders(edit self, branch: Branch, share: Share) {
+  claim every well: Text {
+    @of(well) == (old self).of(well) + remainders_of(well, branch, share)
+  }
+
   if branch.source is :well(_) { @by_well.get_or_insert(branch.name, 0) += share.remainder }
-  for at, inlet in branch.inlets { @add_remainders(inlet, share.inlets[at]) }
+  spec before = self
+  for at, inlet in branch.inlets {
+    invariant at <= share.inlets.size
+    invariant every well: Text {
+      @of(well) == before.of(well) + inlet_remainders_of(well, branch, share, at)
+    }
+
+    @add_remainders(inlet, share.inlets[at])
+  }
 }
 
 pub data Allocation { share: Share, unallocated: Liters }
@@ -69,7 +108,34 @@ spec fn is_in_proportion(
     }
 }
 
-// The carries only decide who is rounded up, so the claims hold whatever they are.
+// The scale that the rules ask for. With no well open, every exact share is zero.
+spec fn scale_for(meter: Branch, total: Liters) -> Scale {
+  if meter.estimate > 0 {
+    return Scale { total, basis: :by_estimate, whole: meter.estimate }
+  }
+
+  if meter.open_minutes > 0 {
+    return Scale { total, basis: :by_hours, whole: meter.open_minutes }
+  }
+
+  Scale { total: 0, basis: :by_hours, whole: 1 }
+}
+
+// How far `liters` falls short of the branch's exact share, times the scale's `whole`.
+spec fn shortfall(liters: Int, branch: Branch, scale: Scale) -> Int {
+  scale.total * (if scale.basis is :by_estimate { branch.estimate } else { branch.open_minutes })
+    - liters * scale.whole
+}
+
+// Every remainder is the exact share less the liters given, rounded down to a billionth of a liter.
+spec fn has_remainders(share: Share, branch: Branch, scale: Scale) -> Bool {
+  share.remainder == (shortfall(share.liters, branch, scale) * 1_000_000_000).floor_div(scale.whole)
+    and share.inlets.size == branch.inlets.size
+    and every at in 0..branch.inlets.size {
+      has_remainders(share.inlets[at], branch.inlets[at], scale)
+    }
+}
+
 pub fn allocate(meter: Branch, total: Liters, carries: Carries) -> Allocation {
   claim result.share.liters + result.unallocated == total
   claim result.unallocated == if meter.open_minutes == 0 { total } else { 0 }
@@ -81,6 +147,8 @@ pub fn allocate(meter: Branch, total: Liters, carries: Carries) -> Allocation {
   } else {
     true
   }
+
+  claim has_remainders(result.share, meter, scale_for(meter, total))
 
   scale = if meter.estimate > 0 {
     Scale { total, basis: :by_estimate, whole: meter.estimate }
@@ -99,6 +167,7 @@ fn divide(branch: Branch, liters: Int, scale: Scale, carries: Carries) -> Share 
   claim result.liters == liters
   claim adds_up(result, branch)
   claim is_in_proportion(result, branch, scale.total, scale.basis, scale.whole)
+  claim has_remainders(result, branch, scale)
 
   remainder = scale.remainder(branch, liters)
   if branch.source is :well(_) { return Share { liters, remainder, inlets: [] } }

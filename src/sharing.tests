@@ -43,9 +43,7 @@ test "the largest numbers are exact" {
 }
 
 fn next_day(meter: Branch, total: Liters, edit carries: Carries) -> Text {
-  share = allocate(meter, total, carries).share
-  carries.add_remainders(meter, share)
-  outline(share)
+  outline(carries.settle(meter, total).share)
 }
 
 test "equal wells take turns at a spare liter, across junctions" {
@@ -100,8 +98,7 @@ test "a well that visits six junctions a day can be five liters ahead, and pays 
   for _ in 0..20 {
     var liters = 0, lowest = 0
     for _ in 0..43 {
-      share = allocate(meter, 66, carries).share
-      carries.add_remainders(meter, share)
+      share = carries.settle(meter, 66).share
       liters += share.inlets.sum(stop => stop.inlets[1].liters)
       lowest = min(lowest, carries.of("X"))
     }
