@@ -62,6 +62,7 @@ fn Carries.add_remainders(edit self, branch: Branch, share: Share) {
 
 pub data Allocation { share: Share, unallocated: Liters }
 
+spec type Way = up | down
 type Basis = by_estimate | by_hours
 
 // A branch's exact share is `total * weight / whole` liters.
@@ -136,6 +137,54 @@ spec fn has_remainders(share: Share, branch: Branch, scale: Scale) -> Bool {
     }
 }
 
+// Whether a well that's owed `amount` is rounded `way`, along with every junction from it to this
+// branch. Only then could it gain a liter from outside the branch, or lose one, and leave every
+// share within a liter of exact. What it's owed is its carry and the fraction in its exact share.
+spec fn has_well_rounded(
+  way: Way,
+  amount: Int,
+  share: Share,
+  branch: Branch,
+  scale: Scale,
+  carries: Carries,
+) -> Bool {
+  short = shortfall(share.liters, branch, scale)
+  if (if way is :down { short <= 0 } else { short >= 0 }) { return false }
+  if branch.source is :well(_) {
+    fraction = shortfall(0, branch, scale).floor_mod(scale.whole)
+    return amount == carries.of(branch.name) + fraction * 1_000_000_000 / scale.whole
+  }
+
+  share.inlets.size == branch.inlets.size and any at in 0..branch.inlets.size {
+    has_well_rounded(way, amount, share.inlets[at], branch.inlets[at], scale, carries)
+  }
+}
+
+// No spare liter could be moved across any junction to a well that's owed more than the one that
+// has it, or that's owed as much and comes first.
+spec fn repays_most_owed(share: Share, branch: Branch, scale: Scale, carries: Carries) -> Bool {
+  share.inlets.size == branch.inlets.size and every up in 0..branch.inlets.size {
+    repays_most_owed(share.inlets[up], branch.inlets[up], scale, carries)
+      and every down in 0..branch.inlets.size {
+        every paid: Int {
+          every unpaid: Int {
+            if has_well_rounded(:up, paid, share.inlets[up], branch.inlets[up], scale, carries)
+                and has_well_rounded(
+                  :down,
+                  unpaid,
+                  share.inlets[down],
+                  branch.inlets[down],
+                  scale,
+                  carries,
+                ) {
+              paid > unpaid or (paid == unpaid and up < down)
+            }
+          }
+        }
+      }
+  }
+}
+
 pub fn allocate(meter: Branch, total: Liters, carries: Carries) -> Allocation {
   claim result.share.liters + result.unallocated == total
   claim result.unallocated == if meter.open_minutes == 0 { total } else { 0 }
@@ -149,6 +198,7 @@ pub fn allocate(meter: Branch, total: Liters, carries: Carries) -> Allocation {
   }
 
   claim has_remainders(result.share, meter, scale_for(meter, total))
+  claim repays_most_owed(result.share, meter, scale_for(meter, total), carries)
 
   scale = if meter.estimate > 0 {
     Scale { total, basis: :by_estimate, whole: meter.estimate }
@@ -162,19 +212,67 @@ pub fn allocate(meter: Branch, total: Liters, carries: Carries) -> Allocation {
   Allocation { share: divide(meter, scale.total, scale, carries), unallocated: total - scale.total }
 }
 
+// The wells that could lose a liter are owed at least `rank`, and those that could gain one at
+// most.
+spec fn is_ranked(rank: Int, share: Share, branch: Branch, scale: Scale, carries: Carries) -> Bool {
+  every amount: Int {
+    (not has_well_rounded(:up, amount, share, branch, scale, carries) or amount >= rank)
+      and (not has_well_rounded(:down, amount, share, branch, scale, carries) or amount <= rank)
+  }
+}
+
 fn divide(branch: Branch, liters: Int, scale: Scale, carries: Carries) -> Share {
   proved require is_rounding(liters, scale.total * weight(branch, scale.basis), scale.whole)
   claim result.liters == liters
   claim adds_up(result, branch)
   claim is_in_proportion(result, branch, scale.total, scale.basis, scale.whole)
   claim has_remainders(result, branch, scale)
+  claim repays_most_owed(result, branch, scale, carries)
+  claim if owed(branch, scale, carries) returns rank {
+    is_ranked(rank, result, branch, scale, carries)
+  }
 
   remainder = scale.remainder(branch, liters)
   if branch.source is :well(_) { return Share { liters, remainder, inlets: [] } }
 
-  amounts = rounding.split(liters, inlet_parts(branch, scale, carries), scale.whole)
+  parts = inlet_parts(branch, scale, carries)
+  amounts = rounding.split(liters, parts, scale.whole)
   var inlets = List<Share>()
-  for at, inlet in branch.inlets { inlets.push(divide(inlet, amounts[at], scale, carries)) }
+  for at, inlet in branch.inlets {
+    invariant inlets.size == at
+    invariant every done in 0..at { inlets[done].liters == amounts[done] }
+    invariant every done in 0..at {
+      is_ranked(parts[done].owed, inlets[done], branch.inlets[done], scale, carries)
+    }
+
+    inlets.push(divide(inlet, amounts[at], scale, carries))
+  }
+
+  prove every at in 0..parts.size {
+    shortfall(inlets[at].liters, branch.inlets[at], scale)
+      == parts[at].due - amounts[at] * scale.whole
+  }
+
+  prove shortfall(liters, branch, scale) == parts.sum(part => part.due) - liters * scale.whole
+  prove if shortfall(liters, branch, scale) != 0 { parts.sum(part => part.due) % scale.whole != 0 }
+  prove if owed(branch, scale, carries) returns rank {
+    every at in 0..parts.size {
+      if shortfall(liters, branch, scale) > 0
+          and shortfall(inlets[at].liters, branch.inlets[at], scale) > 0 {
+        parts[at].owed <= rank
+      }
+    }
+  }
+
+  prove if owed(branch, scale, carries) returns rank {
+    every at in 0..parts.size {
+      if shortfall(liters, branch, scale) < 0
+          and shortfall(inlets[at].liters, branch.inlets[at], scale) < 0 {
+        parts[at].owed >= rank
+      }
+    }
+  }
+
   Share { liters, remainder, inlets }
 }
 
@@ -183,6 +281,10 @@ fn inlet_parts(junction: Branch, scale: Scale, carries: Carries) -> List<Part> {
   claim result.size == junction.inlets.size
   claim every at, inlet in junction.inlets {
     result[at].due == scale.total * weight(inlet, scale.basis)
+  }
+
+  claim every at, inlet in junction.inlets {
+    owed(inlet, scale, carries) returns _ and result[at].owed == owed(inlet, scale, carries)
   }
 
   claim result.sum(part => part.due) == scale.total * weight(junction, scale.basis)
@@ -201,6 +303,18 @@ fn inlet_parts(junction: Branch, scale: Scale, carries: Carries) -> List<Part> {
 // What the well is owed that would get the liter if this branch were rounded up, before it gets it.
 // Ranking junctions by that well sends each spare liter where it evens out the carries most.
 fn owed(branch: Branch, scale: Scale, carries: Carries) -> Int {
+  claim if branch.source is :well(_) {
+    result
+      == carries.of(branch.name)
+        + shortfall(0, branch, scale).floor_mod(scale.whole) * billion / scale.whole
+  }
+
+  claim if branch.source is :junction {
+    inlet_parts(branch, scale, carries) returns _
+      and rounding.next_in_line(inlet_parts(branch, scale, carries), scale.whole) returns _
+      and result == (rounding.next_in_line(inlet_parts(branch, scale, carries), scale.whole) else 0)
+  }
+
   match branch.source {
     :well(_) =>
       carries.of(branch.name) + scale.remainder(branch, Int(scale.due(branch) / scale.whole))
