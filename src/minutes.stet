@@ -3,30 +3,100 @@ import ./entries { Minute, minutes_per_day }
 
 const minutes_per_hour = 60
 
-pub type Minutes { hours: [u64; 24] }  // Each hour has a bit for each of its minutes.
+type HourBits = u64 where it < 1 << minutes_per_hour  // A bit for each minute of an hour.
+pub type Minutes { hours: [HourBits; 24] }
 
 pub const no_minutes = Minutes { hours: [0; 24] }
 pub const all_day = Minutes { hours: [whole_hour; 24] }
-const whole_hour: u64 = (1 << minutes_per_hour) - 1
+const whole_hour: HourBits = (1 << minutes_per_hour) - 1
+
+pub spec fn Minutes.has(self, minute: Int) -> Bool {
+  opaque
+  0 <= minute < minutes_per_day and has_bit(@hours[minute / 60], minute % 60)
+}
+
+pub proof fn all_day_has_every_minute() {
+  claim every minute in 0..minutes_per_day { all_day.has(minute) and not no_minutes.has(minute) }
+}
 
 // Puts every minute from `start` to midnight in the set, or takes them all out.
 pub fn Minutes.set_from(edit self, start: Minute, is_in: Bool) {
+  claim every minute in 0..minutes_per_day {
+    @has(minute) == if minute < start { (old self).has(minute) } else { is_in }
+  }
+
   later = if is_in { whole_hour } else { 0 }
-  earlier_bits = (u64(1) << (start % minutes_per_hour)) - 1
   hour = start / minutes_per_hour
-  @hours[hour] = (@hours[hour] & earlier_bits) | (later & ~earlier_bits)
+  @hours[hour] = splice(@hours[hour], later, start % minutes_per_hour)
   for later_hour in hour + 1..24 { @hours[later_hour] = later }
+  prove every at in 0..60 { has_bit(later, at) == is_in }
+}
+
+// Takes the minutes before `start` from `earlier`, and the rest from `later`.
+fn splice(earlier: HourBits, later: HourBits, start: Int) -> HourBits {
+  require 0 <= start < minutes_per_hour
+  claim every at in 0..60 {
+    has_bit(result, at) == has_bit(if at < start { earlier } else { later }, at)
+  }
+
+  earlier_bits = (u64(1) << start) - 1
+  (earlier & earlier_bits) | (later & ~earlier_bits)
 }
 
 pub fn Minutes.intersection(self, other: Minutes) -> Minutes {
+  claim every minute in 0..minutes_per_day {
+    result.has(minute) == (@has(minute) and other.has(minute))
+  }
+
   var both = self
   for hour in 0..24 { both.hours[hour] &= other.hours[hour] }
   both
 }
 
-pub fn Minutes.count(self) -> Int { @hours.sum(hour => hour.count_ones()) }
+pub fn Minutes.count(self) -> Int {
+  claim result == range_list(0, minutes_per_day).count(minute => @has(minute))
 
-pub fn Minutes.is_empty(self) -> Bool { @hours.all(hour => hour == 0) }
+  proof count_by_hours(self, 24)
+  @hours.sum(hour => hour.count_ones())
+}
+
+proof fn count_by_hours(set: Minutes, hours: Int) {
+  require 0 <= hours <= 24
+  decreases hours
+  claim range_list(0, hours * 60).count(minute => set.has(minute))
+    == set.hours[..hours].sum(hour => hour.count_ones())
+
+  if hours > 0 {
+    count_by_hours(set, hours - 1)
+    count_in_hour(set, hours - 1, 60)
+    only_sixty_bits(set.hours[hours - 1])
+  }
+}
+
+proof fn only_sixty_bits(bits: HourBits) {
+  claim bits.count_ones() == count_ones(bits, 60) by { unfold count_ones(bits, 64) 4 }
+}
+
+proof fn count_in_hour(set: Minutes, hour: Int, length: Int) {
+  require 0 <= hour < 24, 0 <= length <= 60
+  decreases length
+  claim range_list(0, hour * 60 + length).count(minute => set.has(minute))
+    == range_list(0, hour * 60).count(minute => set.has(minute))
+      + count_ones(set.hours[hour], length)
+
+  if length > 0 {
+    count_in_hour(set, hour, length - 1)
+    prove set.has(hour * 60 + length - 1) == has_bit(set.hours[hour], length - 1)
+  }
+}
+
+pub fn Minutes.is_empty(self) -> Bool {
+  claim if result {
+    every minute in 0..minutes_per_day { not @has(minute) }
+  }
+
+  @hours.all(hour => hour == 0)
+}
 
 test "agrees with a list of flags" (changes: List<(Minute, Bool)>, cut: Minute) {
   var minutes = no_minutes, flags = List.filled(minutes_per_day, false)
