@@ -14,6 +14,7 @@ data Day {
 }
 
 pub type Filter { network: Network, carries: Carries, today: Day?, shows_junctions: Bool }
+  claim @network.clock <= if @today is some(today) { today.clock } else { 0 }
 
 pub fn Filter.new(shows_junctions: Bool) -> Filter {
   Filter { network: Network.new(), carries: Carries.new(), today: none, shows_junctions }
@@ -70,8 +71,6 @@ pub fn Filter.close_day<E>(edit self, print: fn(Str) fails E) {
     writer = rows.Writer { date: today.date, carries: @carries, shows_junctions: @shows_junctions }
     writer.write(meter, allocation, print)
   }
-
-  @network.start_next_day()
 }
 
 fn Filter.advance_to<E>(edit self, date: time.Date, print: fn(Str) fails E) {
@@ -87,6 +86,7 @@ fn Filter.advance_to<E>(edit self, date: time.Date, print: fn(Str) fails E) {
   }
 
   @close_day(print)
+  @network.start_next_day()
   @today = Day { date }
 }
 

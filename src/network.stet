@@ -3,7 +3,7 @@
 // A change is recorded as lasting until midnight, so a day can be traced at any point, and a later
 // change overwrites the rest of it. Changes have to come in the order of their times.
 import ./branches { Branch }
-import ./entries { Change, Liters, Minute, Verdict, bad_line }
+import ./entries { Change, Liters, Minute, Verdict, bad_line, minutes_per_day }
 import ./minutes { Minutes, all_day, no_minutes }
 
 // The walks over a tree are recursive, and a much deeper one would overflow the stack.
@@ -26,11 +26,88 @@ pub type Network {
   nodes: List<Node> = [],
   ids: Map<Text, Id> = Map(),
   changed_today: Set<Id> = Set(),
+  pub readonly clock: ProofOnly<Int> = proof_only(0),  // The time of the day's latest change.
+}
+  claim 0 <= @clock < minutes_per_day
+
+  // Each name stands for one node.
+  claim every name, id in @ids { @node(id) is some(node) and node.name == name }
+  claim every id: Id {
+    if @node(id) is some(node) { @ids.get(node.name) == id }
+  }
+
+  // Nothing is piped to two places in the same minute.
+  claim every id: Id {
+    every outlet: Id {
+      every other: Id {
+        every minute in 0..minutes_per_day {
+          if @is_piped(id, outlet, minute) and @is_piped(id, other, minute) { outlet == other }
+        }
+      }
+    }
+  }
+
+  // Nothing is piped out of a meter or into a well.
+  claim every id: Id {
+    every outlet: Id {
+      every minute in 0..minutes_per_day {
+        if @is_piped(id, outlet, minute) {
+          @node(id) is some(from)
+            and from.kind is not :meter
+            and @node(outlet) is some(to)
+            and to.kind is not :well
+        }
+      }
+    }
+  }
+
+  // From the latest change on, and all day for a node that hasn't changed, it's as it is now.
+  claim every id: Id {
+    every minute in 0..minutes_per_day {
+      if minute >= @clock or not @changed_today.has(id) {
+        @is_open_at(id, minute) == (@node(id) is some(node) and node.is_open)
+      }
+    }
+  }
+  claim every id: Id {
+    every outlet: Id {
+      every minute in 0..minutes_per_day {
+        if minute >= @clock or not @changed_today.has(outlet) {
+          @is_piped(id, outlet, minute) == (@outlet_now(id) == outlet)
+        }
+      }
+    }
+  }
+
+spec fn Network.node(self, id: Id) -> Node? { @nodes.get(Int(id)) }
+
+spec fn Network.outlet_now(self, id: Id) -> Id? {
+  opaque
+  if @node(id) is some(node) { node.outlet } else { none }
+}
+
+pub spec fn Network.is_open_at(self, id: Id, minute: Int) -> Bool {
+  @node(id) is some(node) and node.open_today.has(minute)
+}
+
+pub spec fn Network.is_piped(self, id: Id, outlet: Id, minute: Int) -> Bool {
+  opaque
+  @node(outlet) is some(node) and node.inlets_today.get(id) is some(joined) and joined.has(minute)
+}
+
+// The same names stand for the same wells, junctions and meters, with the same tests.
+spec fn Network.has_same_nodes(self, before: Network) -> Bool {
+  identical(@ids, before.ids) and @nodes.size == before.nodes.size and every at, node in @nodes {
+    node.kind == before.nodes[at].kind and node.rate == before.nodes[at].rate
+  }
 }
 
 pub fn Network.new() -> Network { Network {} }
 
 pub fn Network.apply(edit self, change: Change, minute: Minute) {
+  proved require minute >= @clock
+  claim @clock <= minute
+
   match change {
     :add_meter(name) => _ = @add(name, :meter)
     :add_junction(name, outlet) => @add_piped(name, :junction, outlet, minute)
@@ -50,9 +127,69 @@ pub fn Network.find_meter(self, name: Str) -> Id { @find_kind(name, :meter) }
 
 // Forgets the day's history. What's open and piped at midnight stays so.
 pub fn Network.start_next_day(edit self) {
-  for id in replace(edit @changed_today, Set()) {
+  claim @clock == 0
+  claim @has_same_nodes(old self)
+
+  // The new day is all as the last minute of the old one was.
+  claim every id: Id {
+    every minute in 0..minutes_per_day {
+      @is_open_at(id, minute) == (old self).is_open_at(id, minutes_per_day - 1)
+    }
+  }
+
+  claim every id: Id {
+    every outlet: Id {
+      every minute in 0..minutes_per_day {
+        @is_piped(id, outlet, minute) == (old self).is_piped(id, outlet, minutes_per_day - 1)
+      }
+    }
+  }
+
+  proof minutes.all_day_has_every_minute()
+  changed = replace(edit @changed_today, Set())
+  for id in changed {
+    invariant @nodes.size == old @nodes.size
+    invariant every at, node in @nodes {
+      identical(node, Node {
+        ..(old @nodes)[at],
+        open_today: node.open_today,
+        inlets_today: node.inlets_today,
+      })
+    }
+
+    invariant every other: Id {
+      if _rest.has(other) or not changed.has(other) {
+        identical(@node(other), (old self).node(other))
+      }
+    }
+
+    invariant every done in changed {
+      every minute in 0..minutes_per_day {
+        _rest.has(done)
+          or @is_open_at(done, minute) == (old self).is_open_at(done, minutes_per_day - 1)
+      }
+    }
+
+    invariant every done in changed {
+      every inlet: Id {
+        every minute in 0..minutes_per_day {
+          _rest.has(done)
+            or @is_piped(inlet, done, minute)
+              == (old self).is_piped(inlet, done, minutes_per_day - 1)
+        }
+      }
+    }
+
+    former = @nodes[id].inlets_today
     var inlets = Map<Id, Minutes>()
-    for inlet, _ in @nodes[id].inlets_today {
+    for inlet, _ in former {
+      invariant every other: Id {
+        inlets.has(other)
+          == (not _rest.has(other) and (old self).is_piped(other, id, minutes_per_day - 1))
+      }
+
+      invariant every _, joined in inlets { joined == all_day }
+
       if @nodes[inlet].outlet == id { inlets[inlet] = all_day }
     }
 
@@ -60,6 +197,8 @@ pub fn Network.start_next_day(edit self) {
     node.inlets_today = inlets
     node.open_today = if node.is_open { all_day } else { no_minutes }
   }
+
+  @clock = proof_only(0)
 }
 
 // All that was piped to the meter today, with each junction's inlets in the order they were added.
@@ -113,6 +252,7 @@ fn Network.find_outlet(self, name: Str) -> Id {
 }
 
 fn Network.add(edit self, name: Str, kind: Kind) -> Id {
+  proof minutes.all_day_has_every_minute()
   if @ids.has(name) { fail bad_line("the name '{name}' is already in use") }
   @nodes.push(Node { name, kind })
   id = Id.at(@nodes, @nodes.size - 1)
@@ -121,21 +261,26 @@ fn Network.add(edit self, name: Str, kind: Kind) -> Id {
 }
 
 fn Network.add_piped(edit self, name: Str, kind: Kind, outlet_name: Str, minute: Minute) {
+  proved require minute >= @clock and kind is not :meter
+
   outlet = @find_outlet(outlet_name)
   id = @add(name, kind)
   @pipe(id, outlet, minute)
 }
 
 fn Network.reroute(edit self, id: Id, outlet: Id, minute: Minute) {
+  proved require minute >= @clock
+  proved require @node(outlet) is some(to) and to.kind is not :well
+
   name = @nodes[id].name
-  former = @nodes[id].outlet
-    else fail bad_line("'{name}' is a meter, which ends its network and can't be routed")
+  if @nodes[id].kind is :meter {
+    fail bad_line("'{name}' is a meter, which ends its network and can't be routed")
+  }
+
   if @leads_to(outlet, id) {
     fail bad_line("routing '{name}' into '{@nodes[outlet].name}' would make a loop")
   }
 
-  @nodes[former].inlets_today[id].set_from(minute, false)
-  @changed_today.add(former)
   @pipe(id, outlet, minute)
 }
 
@@ -146,13 +291,67 @@ fn Network.leads_to(self, start: Id, target: Id) -> Bool {
 }
 
 fn Network.pipe(edit self, id: Id, outlet: Id, minute: Minute) {
+  proved require minute >= @clock
+  proved require @node(id) is some(from) and from.kind is not :meter
+  proved require @node(outlet) is some(to) and to.kind is not :well
+  claim every other: Id {
+    every place: Id {
+      every at in 0..minutes_per_day {
+        @is_piped(other, place, at)
+          == if other == id and at >= minute {
+            place == outlet
+          } else {
+            (old self).is_piped(other, place, at)
+          }
+      }
+    }
+  }
+
+  proof minutes.all_day_has_every_minute()
+  if @nodes[id].outlet is some(former) {
+    @nodes[former].inlets_today[id].set_from(minute, false)
+    @changed_today.add(former)
+  }
+
+  prove every other: Id {
+    every place: Id {
+      every at in 0..minutes_per_day {
+        @is_piped(other, place, at)
+          == ((other != id or at < minute) and (old self).is_piped(other, place, at))
+      }
+    }
+  }
+
+  spec unpiped = self
   @nodes[id].outlet = outlet
   @nodes[outlet].inlets_today.get_or_insert(id, no_minutes).set_from(minute, true)
+  prove every other: Id {
+    every place: Id {
+      every at in 0..minutes_per_day {
+        @is_piped(other, place, at)
+          == ((other == id and place == outlet and at >= minute)
+            or unpiped.is_piped(other, place, at))
+      }
+    }
+  }
+
   @changed_today.add(outlet)
+  @clock = proof_only(minute)
+  prove every other: Id {
+    @outlet_now(other) == if other == id { some(outlet) } else { (old self).outlet_now(other) }
+  }
+
+  prove every place: Id {
+    @changed_today.has(place)
+      == ((old @changed_today).has(place) or place == outlet or (old self).outlet_now(id) == place)
+  }
 }
 
 fn Network.set_open(edit self, id: Id, is_open: Bool, minute: Minute) {
+  proved require minute >= @clock
+
   @nodes[id].is_open = is_open
   @nodes[id].open_today.set_from(minute, is_open)
   @changed_today.add(id)
+  @clock = proof_only(minute)
 }
