@@ -98,7 +98,88 @@ pub spec fn Network.is_piped(self, id: Id, outlet: Id, minute: Int) -> Bool {
 // The same names stand for the same wells, junctions and meters, with the same tests.
 spec fn Network.has_same_nodes(self, before: Network) -> Bool {
   identical(@ids, before.ids) and @nodes.size == before.nodes.size and every at, node in @nodes {
-    node.kind == before.nodes[at].kind and node.rate == before.nodes[at].rate
+    node.name == before.nodes[at].name
+      and node.kind == before.nodes[at].kind
+      and node.rate == before.nodes[at].rate
+  }
+}
+
+// The same, with one more, which has no test yet.
+spec fn Network.has_added(self, name: Str, kind: Kind, before: Network) -> Bool {
+  not before.ids.has(name)
+    and @nodes.size == before.nodes.size + 1
+    and @nodes.last() is some(added)
+    and added.name == name
+    and added.kind == kind
+    and added.rate is none
+    and every at, node in before.nodes {
+      @nodes[at].name == node.name and @nodes[at].kind == node.kind and @nodes[at].rate == node.rate
+    }
+}
+
+// From `start` on, `name` is open or shut. Everything else is open just when it was before.
+spec fn Network.has_set_open(self, name: Str, is_open: Bool, start: Int, before: Network) -> Bool {
+  @ids.get(name) is some(named) and every id: Id {
+    every minute in 0..minutes_per_day {
+      @is_open_at(id, minute)
+        == if id == named and minute >= start { is_open } else { before.is_open_at(id, minute) }
+    }
+  }
+}
+
+// From `start` on, `name` is piped to `target` alone. Everything else is piped as it was before.
+spec fn Network.has_piped(self, name: Str, target: Str, start: Int, before: Network) -> Bool {
+  @ids.get(name) is some(named) and @ids.get(target) is some(targeted) and every id: Id {
+    every outlet: Id {
+      every minute in 0..minutes_per_day {
+        @is_piped(id, outlet, minute)
+          == if id == named and minute >= start {
+            outlet == targeted
+          } else {
+            before.is_piped(id, outlet, minute)
+          }
+      }
+    }
+  }
+}
+
+spec fn Network.has_same_valves(self, before: Network) -> Bool {
+  every id: Id {
+    every minute in 0..minutes_per_day { @is_open_at(id, minute) == before.is_open_at(id, minute) }
+  }
+}
+
+spec fn Network.has_same_pipes(self, before: Network) -> Bool {
+  every id: Id {
+    every outlet: Id {
+      every minute in 0..minutes_per_day {
+        @is_piped(id, outlet, minute) == before.is_piped(id, outlet, minute)
+      }
+    }
+  }
+}
+
+// All that a change at `start` does. What's added is open all day, but is only piped from then on.
+pub spec fn Network.has_taken(self, change: Change, start: Int, before: Network) -> Bool {
+  match change {
+    :add_meter(name) => @has_added(name, :meter, before)
+      and @has_set_open(name, true, 0, before)
+      and @has_same_pipes(before)
+    :add_junction(name, outlet) => @has_added(name, :junction, before)
+      and @has_set_open(name, true, 0, before)
+      and @has_piped(name, outlet, start, before)
+    :add_well(name, outlet) => @has_added(name, :well, before)
+      and @has_set_open(name, true, 0, before)
+      and @has_piped(name, outlet, start, before)
+    :route(name, outlet) => @has_same_nodes(before)
+      and @has_same_valves(before)
+      and @has_piped(name, outlet, start, before)
+    :shut(name) => @has_same_nodes(before)
+      and @has_set_open(name, false, start, before)
+      and @has_same_pipes(before)
+    :open(name) => @has_same_nodes(before)
+      and @has_set_open(name, true, start, before)
+      and @has_same_pipes(before)
   }
 }
 
@@ -107,6 +188,8 @@ pub fn Network.new() -> Network { Network {} }
 pub fn Network.apply(edit self, change: Change, minute: Minute) {
   proved require minute >= @clock
   claim @clock <= minute
+  claim if fails { identical(self, old self) }
+  claim if succeeds { @has_taken(change, minute, old self) }
 
   match change {
     :add_meter(name) => _ = @add(name, :meter)
@@ -119,6 +202,16 @@ pub fn Network.apply(edit self, change: Change, minute: Minute) {
 }
 
 pub fn Network.record_test(edit self, well: Str, rate: Liters, verdict: Verdict) {
+  // An accepted test replaces that well's rate, and nothing else ever changes.
+  claim if fails or verdict is :rejected {
+    identical(self, old self)
+  } else {
+    @ids.get(well) is some(id) and (old self).node(id) is some(node) and identical(self, Network {
+      ..old self,
+      nodes: (old @nodes).with_item_at(Int(id), Node { ..node, rate }),
+    })
+  }
+
   id = @find_kind(well, :well)
   if verdict is :accepted { @nodes[id].rate = rate }
 }
@@ -252,6 +345,16 @@ fn Network.find_outlet(self, name: Str) -> Id {
 }
 
 fn Network.add(edit self, name: Str, kind: Kind) -> Id {
+  claim @clock == old @clock
+  claim if fails {
+    identical(self, old self)
+  } else {
+    @ids.get(name) == result
+      and @has_added(name, kind, old self)
+      and @has_set_open(name, true, 0, old self)
+      and @has_same_pipes(old self)
+  }
+
   proof minutes.all_day_has_every_minute()
   if @ids.has(name) { fail bad_line("the name '{name}' is already in use") }
   @nodes.push(Node { name, kind })
@@ -262,6 +365,14 @@ fn Network.add(edit self, name: Str, kind: Kind) -> Id {
 
 fn Network.add_piped(edit self, name: Str, kind: Kind, outlet_name: Str, minute: Minute) {
   proved require minute >= @clock and kind is not :meter
+  claim @clock <= minute
+  claim if fails {
+    identical(self, old self)
+  } else {
+    @has_added(name, kind, old self)
+      and @has_set_open(name, true, 0, old self)
+      and @has_piped(name, outlet_name, minute, old self)
+  }
 
   outlet = @find_outlet(outlet_name)
   id = @add(name, kind)
@@ -294,6 +405,7 @@ fn Network.pipe(edit self, id: Id, outlet: Id, minute: Minute) {
   proved require minute >= @clock
   proved require @node(id) is some(from) and from.kind is not :meter
   proved require @node(outlet) is some(to) and to.kind is not :well
+  claim @clock == minute and @has_same_nodes(old self) and @has_same_valves(old self)
   claim every other: Id {
     every place: Id {
       every at in 0..minutes_per_day {
@@ -349,6 +461,8 @@ fn Network.pipe(edit self, id: Id, outlet: Id, minute: Minute) {
 
 fn Network.set_open(edit self, id: Id, is_open: Bool, minute: Minute) {
   proved require minute >= @clock
+  claim @clock == minute and @has_same_nodes(old self) and @has_same_pipes(old self)
+  claim @node(id) is some(node) and @has_set_open(node.name, is_open, minute, old self)
 
   @nodes[id].is_open = is_open
   @nodes[id].open_today.set_from(minute, is_open)
