@@ -22,6 +22,14 @@ pub type Branch {
   }
   claim if @open_minutes == 0 { @estimate == 0 }
 
+// A well's open minutes, over all the places where it is in the tree.
+pub spec fn minutes_of(name: Str, branch: Branch) -> Int {
+  match branch.source {
+    :well(_) => if branch.name == name { branch.open_minutes } else { 0 }
+    :junction => branch.inlets.sum(inlet => minutes_of(name, inlet))
+  }
+}
+
 pub fn well(name: Str, rate: Liters?, open_minutes: OpenMinutes) -> Branch {
   Branch {
     name,

@@ -15,6 +15,9 @@ data Day {
 
 pub type Filter { network: Network, carries: Carries, today: Day?, shows_junctions: Bool }
   claim @network.clock <= if @today is some(today) { today.clock } else { 0 }
+  claim if @today is some(today) {
+    every meter, _ in today.totals { @network.is_meter(meter) }
+  }
 
 pub fn Filter.new(shows_junctions: Bool) -> Filter {
   Filter { network: Network.new(), carries: Carries.new(), today: none, shows_junctions }

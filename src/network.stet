@@ -2,7 +2,9 @@
 //
 // A change is recorded as lasting until midnight, so a day can be traced at any point, and a later
 // change overwrites the rest of it. Changes have to come in the order of their times.
-import ./branches { Branch }
+part flows
+
+import ./branches { Branch, minutes_of }
 import ./entries { Change, Liters, Minute, Verdict, bad_line, minutes_per_day }
 import ./minutes { Minutes, all_day, no_minutes }
 
@@ -80,6 +82,12 @@ pub type Network {
   }
 
 spec fn Network.node(self, id: Id) -> Node? { @nodes.get(Int(id)) }
+
+pub spec fn Network.is_meter(self, id: Id) -> Bool {
+  @node(id) is some(node) and node.kind is :meter
+}
+
+pub spec fn Network.is_well(self, id: Id) -> Bool { @node(id) is some(node) and node.kind is :well }
 
 spec fn Network.outlet_now(self, id: Id) -> Id? {
   opaque
@@ -216,7 +224,11 @@ pub fn Network.record_test(edit self, well: Str, rate: Liters, verdict: Verdict)
   if verdict is :accepted { @nodes[id].rate = rate }
 }
 
-pub fn Network.find_meter(self, name: Str) -> Id { @find_kind(name, :meter) }
+pub fn Network.find_meter(self, name: Str) -> Id {
+  claim if succeeds { @ids.get(name) == result and @is_meter(result) }
+
+  @find_kind(name, :meter)
+}
 
 // Forgets the day's history. What's open and piped at midnight stays so.
 pub fn Network.start_next_day(edit self) {
@@ -296,6 +308,29 @@ pub fn Network.start_next_day(edit self) {
 
 // All that was piped to the meter today, with each junction's inlets in the order they were added.
 pub fn Network.trace(self, meter: Id) -> Branch {
+  proved require @is_meter(meter)
+
+  // Over all its rows, a well has each minute in which its oil reached the meter, and has it once.
+  claim if succeeds {
+    every name, well in @ids {
+      if @is_well(well) {
+        minutes_of(name, result)
+          == range_list(0, minutes_per_day).count(minute => @flows(well, meter, minute))
+      }
+    }
+  }
+
+  claim if succeeds { @has_true_wells(result) }
+
+  proof minutes.all_day_has_every_minute()
+  proof meter_is_passed_once(self, meter)
+  prove every well: Id {
+    @flow_count(well, meter, all_day)
+      == range_list(0, minutes_per_day).count(minute => @flows(well, meter, minute))
+  } by {
+    count_all_day(self, well, meter)
+  }
+
   @trace_from(meter, all_day, all_day) catch TooDeep(_) {
     fail bad_line("the network behind '{@nodes[meter].name}' is more than {max_levels} levels deep")
   }
@@ -305,17 +340,40 @@ pub fn Network.trace(self, meter: Id) -> Branch {
 // that when nothing on the way was shut.
 fn Network.trace_from(self, id: Id, piped: Minutes, clear: Minutes) -> Branch {
   max_depth max_levels
+  proved require every minute in 0..minutes_per_day { not clear.has(minute) or piped.has(minute) }
+  proved require @is_passed_once(id, clear)
+  claim if succeeds { @has_true_wells(result) }
+  claim if succeeds {
+    every name, well in @ids {
+      if @is_well(well) { minutes_of(name, result) == @flow_count(well, id, clear) }
+    }
+  }
 
   node = @nodes[id]
   flowing = clear.intersection(node.open_today)
-  if node.kind is :well { return branches.well(node.name, node.rate, flowing.count()) }
+  if node.kind is :well {
+    proof count_at_well(self, id, clear, flowing)
+    return branches.well(node.name, node.rate, flowing.count())
+  }
 
   var inlets = List<Branch>()
-  for inlet in node.inlets_today.keys().sorted() {
+  order = node.inlets_today.keys().sorted()
+  proof count_at_junction(self, id, order, clear, flowing)
+  for at, inlet in order {
+    invariant every branch in inlets { @has_true_wells(branch) }
+    invariant every name, well in @ids {
+      if @is_well(well) {
+        inlets.sum(branch => minutes_of(name, branch))
+          == @inflow_count(well, id, order, at, flowing)
+      }
+    }
+
     joined = node.inlets_today[inlet]
     inlet_piped = piped.intersection(joined)
+    inlet_clear = flowing.intersection(joined)
+    proof count_next_inlet(self, id, order, at, clear, flowing, inlet_clear)
     if inlet_piped.is_empty() { continue }
-    inlets.push(@trace_from(inlet, inlet_piped, flowing.intersection(joined)))
+    inlets.push(@trace_from(inlet, inlet_piped, inlet_clear))
   }
 
   branches.junction(node.name, inlets)
