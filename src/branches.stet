@@ -24,6 +24,8 @@ pub type Branch {
 
 // A well's open minutes, over all the places where it is in the tree.
 pub spec fn minutes_of(name: Str, branch: Branch) -> Int {
+  claim 0 <= result <= branch.open_minutes
+
   match branch.source {
     :well(_) => if branch.name == name { branch.open_minutes } else { 0 }
     :junction => branch.inlets.sum(inlet => minutes_of(name, inlet))

@@ -20,6 +20,22 @@ spec fn Network.flows_through(self, pipes: Int, well: Id, place: Id, minute: Int
   }
 }
 
+pub spec fn Network.has_any_flow(self, meter: Id) -> Bool {
+  any well: Id {
+    @is_well(well) and any minute in 0..minutes_per_day { @flows(well, meter, minute) }
+  }
+}
+
+// Over all its rows, a well has each minute in which its oil reached the meter, and has it once.
+pub spec fn Network.is_traced(self, meter: Id, tree: Branch) -> Bool {
+  @has_true_wells(tree) and every name, well in @ids {
+    if @is_well(well) {
+      minutes_of(name, tree)
+        == range_list(0, minutes_per_day).count(minute => @flows(well, meter, minute))
+    }
+  }
+}
+
 // Every well in the tree is one of the network's, with its last accepted test.
 spec fn Network.has_true_wells(self, branch: Branch) -> Bool {
   match branch.source {
@@ -48,6 +64,48 @@ pub proof fn reaches_one_meter(network: Network, well: Id, meter: Id, other: Id,
     stops_at_meter(network, a.count, b.count, well, meter, minute)
     stops_at_meter(network, b.count, a.count, well, other, minute)
     takes_one_way(network, a.count, well, minute)
+  }
+}
+
+pub proof fn shut_well_never_flows(network: Network, well: Id, place: Id, minute: Minute) {
+  require not network.is_open_at(well, minute)
+  claim not network.flows(well, place, minute)
+
+  prove every pipes: Pipes { not network.flows_through(pipes.count, well, place, minute) } by {
+    never_leaves(network, pipes.count, well, minute)
+  }
+}
+
+proof fn never_leaves(network: Network, pipes: Int, well: Id, minute: Minute) {
+  require not network.is_open_at(well, minute)
+  decreases max(pipes, 0)
+  claim every place: Id { not network.flows_through(pipes, well, place, minute) }
+
+  if pipes > 0 { never_leaves(network, pipes - 1, well, minute) }
+}
+
+proof fn is_open_if_any_flowed(network: Network, meter: Id, tree: Branch) {
+  require network.is_traced(meter, tree)
+  claim (tree.open_minutes > 0) == network.has_any_flow(meter)
+
+  has_open_well(network, tree)
+  prove every well: Id {
+    if network.node(well) is some(node) and node.kind is :well {
+      (minutes_of(node.name, tree) > 0)
+        == any minute in 0..minutes_per_day { network.flows(well, meter, minute) }
+    }
+  }
+}
+
+proof fn has_open_well(network: Network, branch: Branch) {
+  require network.has_true_wells(branch)
+  claim if branch.open_minutes > 0 {
+    any name, well in network.ids { network.is_well(well) and minutes_of(name, branch) > 0 }
+  }
+
+  if branch.inlets.first_where(inlet => inlet.open_minutes > 0) is some(inlet) {
+    has_open_well(network, inlet)
+    prove every name, _ in network.ids { minutes_of(name, inlet) <= minutes_of(name, branch) }
   }
 }
 

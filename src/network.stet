@@ -83,6 +83,8 @@ pub type Network {
 
 spec fn Network.node(self, id: Id) -> Node? { @nodes.get(Int(id)) }
 
+pub spec fn Network.id_of(self, name: Str) -> Id? { @ids.get(name) }
+
 pub spec fn Network.is_meter(self, id: Id) -> Bool {
   @node(id) is some(node) and node.kind is :meter
 }
@@ -309,18 +311,10 @@ pub fn Network.start_next_day(edit self) {
 // All that was piped to the meter today, with each junction's inlets in the order they were added.
 pub fn Network.trace(self, meter: Id) -> Branch {
   proved require @is_meter(meter)
-
-  // Over all its rows, a well has each minute in which its oil reached the meter, and has it once.
-  claim if succeeds {
-    every name, well in @ids {
-      if @is_well(well) {
-        minutes_of(name, result)
-          == range_list(0, minutes_per_day).count(minute => @flows(well, meter, minute))
-      }
-    }
+  claim if succeeds { @is_traced(meter, result) }
+  claim if succeeds { (result.open_minutes > 0) == @has_any_flow(meter) } by {
+    is_open_if_any_flowed(self, meter, result)
   }
-
-  claim if succeeds { @has_true_wells(result) }
 
   proof minutes.all_day_has_every_minute()
   proof meter_is_passed_once(self, meter)

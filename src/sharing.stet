@@ -1,5 +1,5 @@
 // Divides a meter's total down through the branches behind it.
-import ./branches { Branch, Weight }
+import ./branches { Branch, Weight, minutes_of }
 import ./entries { Liters }
 import ./rounding { Due, Part, Whole, is_rounding }
 
@@ -199,6 +199,11 @@ pub fn allocate(meter: Branch, total: Liters, carries: Carries) -> Allocation {
 
   claim has_remainders(result.share, meter, scale_for(meter, total))
   claim repays_most_owed(result.share, meter, scale_for(meter, total), carries)
+  claim every well: Text {
+    if minutes_of(well, meter) == 0 { has_nothing(well, result.share, meter) }
+  } by {
+    no_minutes_in_branch(well, result.share, meter, scale_for(meter, total))
+  }
 
   scale = if meter.estimate > 0 {
     Scale { total, basis: :by_estimate, whole: meter.estimate }
@@ -321,5 +326,28 @@ fn owed(branch: Branch, scale: Scale, carries: Carries) -> Int {
 
     // A share that's a whole number never joins the queue, so its rank doesn't matter.
     :junction => rounding.next_in_line(inlet_parts(branch, scale, carries), scale.whole) else 0
+  }
+}
+
+// Whether each of this well's rows is for no liters, and leaves no remainder.
+pub spec fn has_nothing(well: Str, share: Share, branch: Branch) -> Bool {
+  if branch.source is :well(_) {
+    return branch.name != well or (share.liters == 0 and share.remainder == 0)
+  }
+
+  share.inlets.size == branch.inlets.size
+    and every at in 0..branch.inlets.size { has_nothing(well, share.inlets[at], branch.inlets[at]) }
+}
+
+proof fn no_minutes_in_branch(well: Str, share: Share, branch: Branch, scale: Scale) {
+  require minutes_of(well, branch) == 0
+    and adds_up(share, branch)
+    and has_remainders(share, branch, scale)
+  claim has_nothing(well, share, branch)
+
+  prove every at in 0..branch.inlets.size {
+    has_nothing(well, share.inlets[at], branch.inlets[at])
+  } by {
+    no_minutes_in_branch(well, share.inlets[at], branch.inlets[at], scale)
   }
 }

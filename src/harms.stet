@@ -1,0 +1,41 @@
+// What must never happen to a well or to a total, from the network's record of a day to the shares.
+import ./entries { Liters, minutes_per_day }
+import ./network { Id, Network }
+import ./sharing { Carries, allocate, has_nothing }
+
+// A well that was shut all day gets nothing at any meter, whatever it's owed.
+pub proof fn shut_well_gets_nothing(
+  field: Network,
+  name: Str,
+  well: Id,
+  meter: Id,
+  total: Liters,
+  carries: Carries,
+) {
+  require field.id_of(name) == well and field.is_well(well) and field.is_meter(meter)
+  require every minute in 0..minutes_per_day { not field.is_open_at(well, minute) }
+  claim if field.trace(meter) returns tree {
+    if allocate(tree, total, carries) returns allocation {
+      has_nothing(name, allocation.share, tree)
+    }
+  }
+
+  prove every minute in 0..minutes_per_day { not field.flows(well, meter, minute) } by {
+    network.shut_well_never_flows(field, well, meter, minute)
+  }
+}
+
+// One minute of one well's oil is enough to have all of a total shared, and without it none is.
+pub proof fn only_unexplained_oil_is_unallocated(
+  field: Network,
+  meter: Id,
+  total: Liters,
+  carries: Carries,
+) {
+  require field.is_meter(meter)
+  claim if field.trace(meter) returns tree {
+    if allocate(tree, total, carries) returns allocation {
+      allocation.unallocated == if field.has_any_flow(meter) { 0 } else { total }
+    }
+  }
+}
