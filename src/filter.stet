@@ -25,6 +25,30 @@ pub fn Filter.new(shows_junctions: Bool) -> Filter {
 
 // After a failure the day is incomplete, so the caller has to stop, and mustn't close it.
 pub fn Filter.read_line<E>(edit self, bytes: [u8], print: fn(Str) fails E) {
+  // The network gets each change and test as it was parsed, and a change at its line's time.
+  claim before Network.apply(_, change, minute) {
+    last entries.parse returned some(entry)
+      and entry.event == :change(change)
+      and minute == (entry.minute else 0)
+  }
+
+  claim before Network.record_test(_, well, rate, verdict) {
+    last entries.parse returned some(entry) and entry.event == :test(well, rate, verdict)
+  }
+
+  claim if succeeds {
+    after entries.parse(_) returned some(entry) {
+      match entry.event {
+        :change(_) => Network.apply returned _
+        :test(_, _, _) => Network.record_test returned _
+        :close => Filter.close_day returned _
+        :total(name, liters) => @network.id_of(name) is some(meter)
+          and @today is some(today)
+          and today.totals.get(meter) == liters
+      }
+    }
+  }
+
   line = bytes.utf8() else fail bad_line("the line isn't UTF-8")
   entry = entries.parse(line) else return print(line)
   @advance_to(entry.date, print)
@@ -59,6 +83,25 @@ pub fn Filter.close_day<E>(edit self, print: fn(Str) fails E) {
   // A day that's refused has none of its rows written.
   claim if fails entries.BadLine(_) { rows.Writer.write never called }
 
+  // An open day has as many sets of rows as totals. Each is for a meter's own tree and total.
+  claim if succeeds {
+    rows.Writer.write.calls.size
+      == if old @today is some(day) and not day.is_closed { day.totals.size } else { 0 }
+  }
+
+  claim if succeeds { Carries.settle.calls.size == rows.Writer.write.calls.size }
+  claim before Carries.settle(_, tree, total) {
+    old @today is some(day) and any meter, liters in day.totals {
+      liters == total and (old @network).is_traced(meter, tree)
+    }
+  }
+
+  claim before rows.Writer.write(_, tree, allocation, _) {
+    last Carries.settle(_, divided, _) returned settled
+      and identical(tree, divided)
+      and identical(allocation, settled)
+  }
+
   // Each total is divided by the carries that the one before it left, and those are what's kept.
   claim before Carries.settle(carries, _, _) { are_latest(carries, old @carries) }
   claim are_latest(@carries, old @carries)
@@ -77,6 +120,12 @@ pub fn Filter.close_day<E>(edit self, print: fn(Str) fails E) {
 }
 
 fn Filter.advance_to<E>(edit self, date: time.Date, print: fn(Str) fails E) {
+  // The network forgets a day only when the date moves on, and only after that day has closed.
+  claim before Network.start_next_day { Filter.close_day returned _ }
+  claim if succeeds {
+    (Network.start_next_day called) == not (old @today is some(day) and day.date == date)
+  }
+
   if @today is some(today) {
     if date < today.date {
       fail bad_line("{date} is out of order, since it follows {today.date}")

@@ -91,10 +91,10 @@ proof fn count_in_hour(set: Minutes, hour: Int, length: Int) {
 }
 
 pub fn Minutes.is_empty(self) -> Bool {
-  claim if result {
-    every minute in 0..minutes_per_day { not @has(minute) }
-  }
+  claim result == every minute in 0..minutes_per_day { not @has(minute) }
 
+  proof count_by_hours(self, 24)
+  prove every hour in @hours { (hour.count_ones() == 0) == (hour == 0) }
   @hours.all(hour => hour == 0)
 }
 
