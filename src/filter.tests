@@ -7,7 +7,8 @@ type Meter = m | n | o
 type Junction = j | k | l | p
 type Well = a | b | c | d | e | f
 type Outlet = meter(Meter) | junction(Junction)
-type Valve = well(Well) | junction(Junction)
+type Source = well(Well) | junction(Junction)
+type Valve = source(Source) | meter(Meter)
 type Hours = Int where 0 <= it <= 30
 type PartOfHour = Int where 0 <= it < 60
 type Days = Int where 1 <= it <= 3
@@ -17,7 +18,7 @@ type Step =
   | wait(Hours, PartOfHour)
   | shut(Valve)
   | open(Valve)
-  | pipe(Valve, Outlet)
+  | pipe(Source, Outlet)
   | test(Well, Volume, is_accepted: Bool)
   | total(Meter, Volume)
   | end_day(Volume, Volume?)
@@ -30,10 +31,17 @@ fn Outlet.label(self) -> Str {
   }
 }
 
-fn Valve.label(self) -> Str {
+fn Source.label(self) -> Str {
   match self {
     :well(well) => well.name
     :junction(junction) => junction.name
+  }
+}
+
+fn Valve.label(self) -> Str {
+  match self {
+    :source(source) => source.label()
+    :meter(meter) => meter.name
   }
 }
 
@@ -251,7 +259,7 @@ fn Model.take_step(edit self, step: Step, edit filter: Filter) {
       if step is :shut(_) { @shut.add(name) } else { @shut.retain(other => other != name) }
       filter.expect_copied(line)
     }
-    :pipe(valve, outlet) => @pipe(valve.label(), outlet, edit filter)
+    :pipe(source, outlet) => @pipe(source.label(), outlet, edit filter)
     :test(well, rate, is_accepted) => {
       verdict = if is_accepted { "accepted" } else { "rejected" }
       line = "{@now()} test {well.name} {rate} {verdict}"
@@ -301,13 +309,14 @@ fn busy_step(edit rng: random.Rng) -> Step {
   well = Well.all[rng.below(Well.all.size)]
   meter = Meter.all[rng.below(Meter.all.size)]
   junction = Junction.all[rng.below(Junction.all.size)]
-  valve: Valve = if rng.below(3) == 0 { :junction(junction) } else { :well(well) }
+  source: Source = if rng.below(3) == 0 { :junction(junction) } else { :well(well) }
+  valve: Valve = if rng.below(5) == 0 { :meter(meter) } else { :source(source) }
   match rng.below(20) {
     0..=4 => :wait(rng.below(6), rng.below(60))
     5 => :shut(valve)
     6..=8 => :open(valve)
-    9..=11 => :pipe(valve, :junction(junction))
-    12 => :pipe(valve, :meter(meter))
+    9..=11 => :pipe(source, :junction(junction))
+    12 => :pipe(source, :meter(meter))
     13..=14 => :test(well, rng.below(12), is_accepted: rng.below(4) > 0)
     15..=16 => :total(meter, rng.below(30))
     17 => :end_day_without_close(1 + rng.below(3))

@@ -147,6 +147,7 @@ table Mistake  | lines: Str             | message: Str {
   earlier_day  | "2026-12-31 shut A"    | "5: 2026-12-31 is out of order, since it follows 2027-01-01"
   second_total | "2027-01-01 total M 5" | "5: 'M' already has a total for 2027-01-01"
   unknown_name | "2027-01-01 shut X"    | "5: there's no well, junction or meter named 'X'"
+  wrong_case   | "2027-01-01 shut a"    | "5: there's no well, junction or meter named 'a'"
   bad_syntax   | "2027-01-02 shut"      | "5: expected: DATE shut NAME"
 }
 
@@ -158,6 +159,28 @@ test "a bad line stops the run, and the open day gets no rows" with scenarios {
         exit_code: 1,
         stdout: field,
         stderr: "wellshare: line {mistake.message}\n",
+      }
+  })
+}
+
+test "a line that isn't UTF-8 is refused, even in a comment" with scenarios {
+  with_tool(() => {
+    scenarios.write_file("in", concat(["{field}2027-01-01 total M 5\n# ", [0xff]]))
+    expect run_command("in") == CommandResult {
+      exit_code: 1,
+      stdout: field,
+      stderr: "wellshare: line 5: the line isn't UTF-8\n",
+    }
+  })
+}
+
+test "a day keeps its rows when the next day's first line can't be applied" with scenarios {
+  with_tool(() => {
+    expect run_command("", input: "{field}2027-01-01 total M 5\n2027-01-02 shut X")
+      == CommandResult {
+        exit_code: 1,
+        stdout: field + row_for_a("2027-01-01", 5),
+        stderr: "wellshare: line 5: there's no well, junction or meter named 'X'\n",
       }
   })
 }
@@ -179,7 +202,7 @@ test "a day that's refused as it closes prints no rows, even for a sound meter" 
 
 test "times can't go back, and a closed day stays closed" with scenarios {
   with_tool(() => {
-    noon = "{field}2027-01-01T12:00 shut A\n"
+    noon = "{field}2027-01-01T12:00 {each("shut A", "test A 1 rejected")}\n"
     expect run_command("", input: "{noon}2027-01-01T11:59 test A 1 accepted").stderr
       == "wellshare: line 5: 11:59 is out of order, since it follows 12:00\n"
     expect run_command("", input: "{noon}2027-01-01 open A").stderr

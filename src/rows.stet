@@ -53,3 +53,4 @@ fn signed_liters(billionths: Int) -> Text {
 expect signed_liters(-1) == "+0.000"
 expect signed_liters(-666_666_667) == "-0.667"
 expect signed_liters(1_999_999_999) == "+2.000"
+expect signed_liters(-5_023_255_818) == "-5.023"

@@ -120,4 +120,9 @@ test "shutdowns alone can raise a carry by half a liter each time the field doub
   }
 
   expect carries.of(losers[0]) == 3 * billion
+
+  // It's still repaid before the well that won the last round, which is owed two liters.
+  expect losers[0] == "W63" and carries.of("W31") == 2 * billion
+  meter = junction("M", [well("W31", 1, 1440), well("W63", 1, 1440)])
+  expect next_day(meter, 1, edit carries) == "1(0 1)"
 }
