@@ -89,12 +89,6 @@ proof fn is_open_if_any_flowed(network: Network, meter: Id, tree: Branch) {
   claim (tree.open_minutes > 0) == network.has_any_flow(meter)
 
   has_open_well(network, tree)
-  prove every well: Id {
-    if network.node(well) is some(node) and node.kind is :well {
-      (minutes_of(node.name, tree) > 0)
-        == any minute in 0..minutes_per_day { network.flows(well, meter, minute) }
-    }
-  }
 }
 
 proof fn has_open_well(network: Network, branch: Branch) {
@@ -105,7 +99,6 @@ proof fn has_open_well(network: Network, branch: Branch) {
 
   if branch.inlets.first_where(inlet => inlet.open_minutes > 0) is some(inlet) {
     has_open_well(network, inlet)
-    prove every name, _ in network.ids { minutes_of(name, inlet) <= minutes_of(name, branch) }
   }
 }
 
@@ -226,10 +219,6 @@ proof fn flows_back(network: Network, well: Id, place: Id, minute: Minute) {
       }))
 
   if network.is_open_at(place, minute) {
-    if well == place {
-      is_long_enough(network, Pipes { count: 0 }, well, place, minute)
-    }
-
     prove every inlet: Id {
       if network.is_piped(inlet, place, minute) and network.flows(well, inlet, minute) {
         network.flows(well, place, minute)
@@ -237,16 +226,6 @@ proof fn flows_back(network: Network, well: Id, place: Id, minute: Minute) {
     } by {
       flows_on(network, well, inlet, place, minute)
     }
-  }
-
-  prove every pipes: Pipes {
-    every inlet: Id {
-      if network.flows_through(pipes.count - 1, well, inlet, minute) {
-        network.flows(well, inlet, minute)
-      }
-    }
-  } by {
-    is_long_enough(network, Pipes { count: pipes.count - 1 }, well, inlet, minute)
   }
 }
 
@@ -308,13 +287,6 @@ spec fn Network.is_open_part(self, flowing: Minutes, clear: Minutes, place: Id) 
   every minute in 0..minutes_per_day {
     flowing.has(minute) == (clear.has(minute) and @is_open_at(place, minute))
   }
-}
-
-proof fn count_all_day(network: Network, well: Id, place: Id) {
-  claim network.flow_count(well, place, all_day)
-    == range_list(0, minutes_per_day).count(minute => network.flows(well, place, minute))
-
-  minutes.all_day_has_every_minute()
 }
 
 proof fn count_at_well(network: Network, place: Id, clear: Minutes, flowing: Minutes) {

@@ -29,7 +29,6 @@ pub fn Minutes.set_from(edit self, start: Minute, is_in: Bool) {
   hour = start / minutes_per_hour
   @hours[hour] = splice(@hours[hour], later, start % minutes_per_hour)
   for later_hour in hour + 1..24 { @hours[later_hour] = later }
-  prove every at in 0..60 { has_bit(later, at) == is_in }
 }
 
 // Takes the minutes before `start` from `earlier`, and the rest from `later`.
@@ -69,12 +68,7 @@ proof fn count_by_hours(set: Minutes, hours: Int) {
   if hours > 0 {
     count_by_hours(set, hours - 1)
     count_in_hour(set, hours - 1, 60)
-    only_sixty_bits(set.hours[hours - 1])
   }
-}
-
-proof fn only_sixty_bits(bits: HourBits) {
-  claim bits.count_ones() == count_ones(bits, 60) by { unfold count_ones(bits, 64) 4 }
 }
 
 proof fn count_in_hour(set: Minutes, hour: Int, length: Int) {
@@ -84,10 +78,7 @@ proof fn count_in_hour(set: Minutes, hour: Int, length: Int) {
     == range_list(0, hour * 60).count(minute => set.has(minute))
       + count_ones(set.hours[hour], length)
 
-  if length > 0 {
-    count_in_hour(set, hour, length - 1)
-    prove set.has(hour * 60 + length - 1) == has_bit(set.hours[hour], length - 1)
-  }
+  if length > 0 { count_in_hour(set, hour, length - 1) }
 }
 
 pub fn Minutes.is_empty(self) -> Bool {

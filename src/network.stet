@@ -321,8 +321,6 @@ pub fn Network.trace(self, meter: Id) -> Branch {
   prove every well: Id {
     @flow_count(well, meter, all_day)
       == range_list(0, minutes_per_day).count(minute => @flows(well, meter, minute))
-  } by {
-    count_all_day(self, well, meter)
   }
 
   @trace_from(meter, all_day, all_day) catch TooDeep(_) {

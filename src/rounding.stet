@@ -106,7 +106,6 @@ fn queue(parts: [Part], whole: Whole) -> List<Int> {
 
   var waiting = List<Int>()
   for at, part in parts {
-    invariant every earlier in waiting { earlier < at }
     invariant every later in 0..waiting.size {
       every earlier in 0..later { waiting[earlier] < waiting[later] }
     }
