@@ -23,7 +23,7 @@ pub fn Filter.new(shows_junctions: Bool) -> Filter {
   Filter { network: Network.new(), carries: Carries.new(), today: none, shows_junctions }
 }
 
-// After a failure the day is incomplete, so the caller has to stop, and mustn't close it.
+// After a failure the day is incomplete, so the caller has to stop, and mustn't finish.
 pub fn Filter.read_line<E>(edit self, bytes: [u8], print: fn(Str) fails E) {
   // The network gets each change and test as it was parsed, and a change at its line's time.
   claim before Network.apply(_, change, minute) {
@@ -49,6 +49,9 @@ pub fn Filter.read_line<E>(edit self, bytes: [u8], print: fn(Str) fails E) {
     }
   }
 
+  // Nothing but dividing a total changes the carries.
+  claim are_latest(@carries, old @carries)
+
   line = bytes.utf8() else fail bad_line("the line isn't UTF-8")
   entry = entries.parse(line) else return print(line)
   @advance_to(entry.date, print)
@@ -73,13 +76,16 @@ pub fn Filter.read_line<E>(edit self, bytes: [u8], print: fn(Str) fails E) {
   print(line)
 }
 
+// Ends the stream, which closes its last day.
+pub fn Filter.finish<E>(edit self, print: fn(Str) fails E) { @close_day(print) }
+
 spec fn are_latest(carries: Carries, at_start: Carries) -> Bool {
   (Carries.settle never called and identical(carries, at_start))
     or (last Carries.settle(settled, _, _) returned _ and identical(carries, settled))
 }
 
 // Prints the rows for the current day's totals, unless that's been done.
-pub fn Filter.close_day<E>(edit self, print: fn(Str) fails E) {
+fn Filter.close_day<E>(edit self, print: fn(Str) fails E) {
   // A day that's refused has none of its rows written.
   claim if fails entries.BadLine(_) { rows.Writer.write never called }
 
@@ -105,6 +111,7 @@ pub fn Filter.close_day<E>(edit self, print: fn(Str) fails E) {
   // Each total is divided by the carries that the one before it left, and those are what's kept.
   claim before Carries.settle(carries, _, _) { are_latest(carries, old @carries) }
   claim are_latest(@carries, old @carries)
+  claim identical(@network, old @network)
 
   edit today = @today else return
   if today.is_closed { return }

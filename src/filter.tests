@@ -350,5 +350,5 @@ test "damaged input is read or refused, and never panics" (position: u16, new_by
     filter.read_line(line, _ => {}) catch entries.BadLine(_) { return }
   }
 
-  filter.close_day(_ => {})
+  filter.finish(_ => {})
 }

@@ -31,7 +31,9 @@ Options is cli.Cli { file as "FILE" }
 
 fn main() -> u8 {
   // Once a line has been refused, no row is written.
-  claim before rows.Writer.write { Filter.read_line never failed }
+  claim before Filter.read_line { Filter.read_line never failed }
+  claim before Filter.finish { Filter.read_line never failed }
+  claim never uses rows.Writer.write except [Filter.read_line, Filter.finish]
 
   options = cli.read<Options>("wellshare") catch e { return cli.report(e) }
   var stream = Filter.new(options.junctions), line_number = 0
@@ -41,7 +43,7 @@ fn main() -> u8 {
       stream.read_line(line, text => add("{text}\n"))
     })
 
-    stream.close_day(text => add("{text}\n"))
+    stream.finish(text => add("{text}\n"))
   }) catch e {
     return match e {
       entries.BadLine(bad) =>

@@ -12,7 +12,11 @@ pub data Share { liters: Int, remainder: Int, inlets: List<Share> }
 // What rounding has kept from each well so far. It's negative for a well that has had too much.
 pub type Carries { by_well: Map<Text, Int> }
 
-pub fn Carries.new() -> Carries { Carries { by_well: Map() } }
+pub fn Carries.new() -> Carries {
+  claim every well: Text { result.of(well) == 0 }
+
+  Carries { by_well: Map() }
+}
 
 pub fn Carries.of(self, well: Str) -> Int { @by_well.get(well) else 0 }
 
