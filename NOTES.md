@@ -28,6 +28,8 @@
 - A total covers only its own date. A meter with no total on a day gets no rows for it, and its
   carries don't change.
 - A meter takes one total a day, and a closed day takes no more lines.
+- A line that can't be parsed closes no day, whatever its date. One that parses and has a later date
+  closes the day before, even if it's then refused.
 - Rows follow the order of the day's totals, and then the order in which wells and junctions were
   added. That order also settles a tie for a spare liter.
 - A junction is ranked for a spare liter by what's owed to the well that would receive it.

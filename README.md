@@ -80,19 +80,54 @@ printed, and the open day gets no rows. A wrong option, or failed input or outpu
 
 ## What's proved and what's tested
 
-Proved, for any tree of wells with their tests and hours, any total and any carries:
+The proofs begin at a line that has been parsed, and end where a total's shares are handed over to be
+printed.
+
+Proved, about the network and its hours:
+
+- A shutdown, an opening, a rerouting or an addition takes effect from the minute on its line, and
+  changes nothing else. An accepted test replaces its well's last one, and a rejected one does
+  nothing. A new day starts with things as they were in the last minute of the day before.
+- Over all its rows at a meter, a well has exactly the minutes in which it was piped to that meter
+  with nothing shut on the way. So rerouting loses none of those and counts none twice, even at
+  another meter. Each row has the well's last accepted test.
+- A well that was shut all day gets nothing, whatever it's owed.
+- The whole total is unallocated if no well had such a minute, and none of it otherwise.
+
+Proved, about dividing any total with any carries:
 
 - The shares and the unallocated volume add up to the total. At every junction, the inlets' shares
   add up to the junction's. No share is negative.
-- A well with no time open gets nothing.
-- The whole total is unallocated if no well was open, and none of it otherwise.
 - Every well's and junction's share is its exact proportion of the total, rounded up or down. The
   proportion is by test times hours, or by hours alone if all those estimates are zero. For one
   that was rerouted, that holds for each of its rows.
+- A well's carry changes by its exact share less the liters that it got, with each row's difference
+  rounded down to a billionth of a liter. Each total is divided by the carries that the last one left.
+- No spare liter could be moved to a row that's owed more, or that's owed as much and comes first,
+  without putting some share a liter or more from exact. A row is owed its well's carry from before
+  that total, plus the fraction of a liter in its own exact share.
 
-Only tested: reading the lines, working out each day's tree, hours and tests from them, closing
-days, the carries and who gets a spare liter, and printing the rows. The main test compares the
-printed rows with a minute-by-minute model on generated streams. Overflow and indexes are checked at run time.
+Proved, about closing a day:
+
+- Rows are only written for a total of that day, divided among the wells behind its own meter, and
+  there are as many sets of rows as totals.
+- A day that's refused as it closes gets no rows, and none are written after a refused line.
+
+Only tested:
+
+- Parsing, and which lines and days are refused, including a routing that would make a loop. The
+  proofs would still hold if a good line were refused.
+- How a rerouted well's minutes are divided among its rows, and so which junctions its oil counts at.
+- That a day closes at the end of the input and its rows come out at once, and that each total gets
+  its own set of rows, in order.
+- The text of the rows, that a total's line is never copied, and that every other line is.
+
+The main test compares the printed rows with a minute-by-minute model on generated streams, down to
+who gets each spare liter. Other tests build up carries of three and five liters, and see repayment
+follow. No limit on a carry is proved, and nor is how soon it's repaid.
+
+Overflow, indexes and the depth of the network are checked at run time. The proofs don't rule out a
+panic or a run that never ends.
 
 A year of 10,000 wells takes about 5 seconds and 13 MB. Memory grows with the network, by about 1 KB
 a well, and not with the length of the stream.
