@@ -117,7 +117,7 @@ Only tested:
 
 - Parsing, and which lines and days are refused, including a routing that would make a loop. The
   proofs would still hold if a good line were refused.
-- How a rerouted well's minutes are divided among its rows, and so which junctions its oil counts at.
+- Which junctions each row is put behind, and how a rerouted well's minutes are split among its rows.
 - That a day closes at the end of the input and its rows come out at once, and that each total gets
   its own set of rows, in order.
 - The text of the rows, that a total's line is never copied, and that every other line is.
