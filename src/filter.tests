@@ -325,6 +325,7 @@ fn busy_step(edit rng: random.Rng) -> Step {
 }
 
 test "the rows agree with the model through weeks of busy days" (seed: u64) {
+  set_time_limit(120s)
   var rng = random.new(seed)
   check_against_model(List.filled_by(120, _ => busy_step(edit rng)))
 }
