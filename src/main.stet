@@ -35,6 +35,9 @@ fn main() -> u8 {
   claim before Filter.finish { Filter.read_line never failed }
   claim never uses rows.Writer.write except [Filter.read_line, Filter.finish]
 
+  // Any exit code but 2 says that all that was printed reached standard output.
+  claim result == 2 or io.with_stdout never failed
+
   options = cli.read<Options>("wellshare") catch e { return cli.report(e) }
   var stream = Filter.new(options.junctions), line_number = 0
   io.with_stdout(add => {
