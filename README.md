@@ -76,7 +76,8 @@ five liters ahead, which it then pays back. Shutdowns can build one up too, if w
 oil keep being open only beside each other.
 
 A bad line stops the run with its line number and exit code 1. Days that had closed are already
-printed, and the open day gets no rows. A wrong option, or failed input or output, exits with 2.
+printed, and the open day gets no rows. A wrong option, or failed input or output, exits with 2, even
+if there was a bad line too. A closed pipe, as with `| head`, ends the run quietly with 141.
 
 ## What's proved and what's tested
 

@@ -39,21 +39,23 @@ fn main() -> u8 {
   claim result == 2 or io.with_stdout never failed
 
   options = cli.read<Options>("wellshare") catch e { return cli.report(e) }
-  var stream = Filter.new(options.junctions), line_number = 0
+  var stream = Filter.new(options.junctions), line_number = 0, refusal: entries.BadLine? = none
   io.with_stdout(add => {
-    io.reader_or_stdin(options.file?.path()).each_line(line => {
-      line_number += 1
-      stream.read_line(line, text => add("{text}\n"))
-    })
+    // A bad line is caught in here, so that it can't hide a failure to write the days before it.
+    {
+      io.reader_or_stdin(options.file?.path()).each_line(line => {
+        line_number += 1
+        stream.read_line(line, text => add("{text}\n"))
+      })
 
-    stream.finish(text => add("{text}\n"))
-  }) catch e {
-    return match e {
-      entries.BadLine(bad) =>
-        io.report(1, "wellshare: line {line_number}: {system.unquoted_line(bad.reason)}")
-      io.Error(reason) => io.report(2, "wellshare: {reason}")
+      stream.finish(text => add("{text}\n"))
+    } catch entries.BadLine(bad) {
+      refusal = bad
     }
+  }) catch e {
+    return io.report(2, "wellshare: {e}")
   }
 
-  0
+  bad = refusal else return 0
+  io.report(1, "wellshare: line {line_number}: {system.unquoted_line(bad.reason)}")
 }
