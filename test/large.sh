@@ -51,3 +51,15 @@ code=0
 chain 4095 | "$PROGRAM" > out 2> err || code=$?
 [ "$code" = 1 ]
 grep -qF "the network behind 'J0' is more than 4096 levels deep" err
+
+# The same line of junctions, moved to another header every hour, takes well under a second.
+{
+  chain 4000 | grep -v total
+  for hour in $(seq -w 0 23); do
+    echo "2027-01-01T$hour:00 junction H$hour J0"
+    echo "2027-01-01T$hour:00 route J1 H$hour"
+  done
+  echo "2027-01-01 total J0 24"
+} > moved
+(ulimit -t 5; "$PROGRAM" moved > out) || { echo "a deep network failed or took over 5 s"; exit 1; }
+[ "$(grep -c '^2027-01-01 share W 1 via=J0/H' out)" = 24 ]
