@@ -7,7 +7,8 @@ import ./sharing { Allocation, Carries, Share, billion }
 pub data Writer { date: time.Date, carries: read Carries, shows_junctions: Bool }
 
 pub fn Writer.write<E>(self, meter: Branch, allocation: Allocation, print: fn(Str) fails E) {
-  @write_inlets(meter.name, meter, allocation.share, print)
+  var path = copy meter.name
+  @write_inlets(edit path, meter, allocation.share, print)
 
   // Even a total of zero gets this row, so that every total leaves a row behind.
   if meter.open_minutes == 0 {
@@ -15,8 +16,15 @@ pub fn Writer.write<E>(self, meter: Branch, allocation: Allocation, print: fn(St
   }
 }
 
-// `path` runs from the meter to this junction.
-fn Writer.write_inlets<E>(self, path: Str, junction: Branch, share: Share, print: fn(Str) fails E) {
+// `path` runs from the meter to this junction. All the levels share it, since a copy for each would
+// take time and memory by the square of the depth.
+fn Writer.write_inlets<E>(
+  self,
+  edit path: Text,
+  junction: Branch,
+  share: Share,
+  print: fn(Str) fails E,
+) {
   for at, inlet in junction.inlets {
     inlet_share = share.inlets[at]
     match inlet.source {
@@ -25,7 +33,10 @@ fn Writer.write_inlets<E>(self, path: Str, junction: Branch, share: Share, print
           print("{@date} subtotal {inlet.name} {inlet_share.liters} via={path}")
         }
 
-        @write_inlets("{path}/{inlet.name}", inlet, inlet_share, print)
+        size = path.size
+        path.add("/{inlet.name}")
+        @write_inlets(edit path, inlet, inlet_share, print)
+        path.truncate(size)
       }
       :well(rate) => {
         open = hours_and_minutes(Int(inlet.open_minutes))

@@ -218,7 +218,56 @@ pub fn allocate(meter: Branch, total: Liters, carries: Carries) -> Allocation {
     Scale { total: 0, basis: :by_hours, whole: 1 }
   }
 
-  Allocation { share: divide(meter, scale.total, scale, carries), unallocated: total - scale.total }
+  share = divide(meter, rank_branch(meter, scale, carries), scale.total, scale, proof_only(carries))
+  Allocation { share, unallocated: total - scale.total }
+}
+
+// A branch's place in the queue for a spare liter, and the same for all that's behind it.
+//
+// `owed` is what the well is owed that would get the liter if the branch were rounded up, before it
+// gets it. Ranking junctions by that well sends each spare liter where it evens out the carries
+// most.
+data Ranking { owed: Int, parts: List<Part>, inlets: List<Ranking> }
+
+spec fn is_ranking(ranking: Ranking, branch: Branch, scale: Scale, carries: Carries) -> Bool {
+  if branch.source is :well(_) {
+    fraction = shortfall(0, branch, scale).floor_mod(scale.whole)
+    return ranking.owed == carries.of(branch.name) + fraction * billion / scale.whole
+  }
+
+  ranking.parts.size == branch.inlets.size
+    and ranking.inlets.size == branch.inlets.size
+    and ranking.parts.sum(part => part.due) == scale.total * weight(branch, scale.basis)
+    and rounding.next_in_line(ranking.parts, scale.whole) returns _
+    and ranking.owed == (rounding.next_in_line(ranking.parts, scale.whole) else 0)
+    and every at in 0..branch.inlets.size {
+      ranking.parts[at].due == scale.total * weight(branch.inlets[at], scale.basis)
+        and ranking.parts[at].owed == ranking.inlets[at].owed
+        and is_ranking(ranking.inlets[at], branch.inlets[at], scale, carries)
+    }
+}
+
+// Works from the wells toward the meter, so that each branch is ranked just once.
+fn rank_branch(branch: Branch, scale: Scale, carries: Carries) -> Ranking {
+  claim is_ranking(result, branch, scale, carries)
+
+  if branch.source is :well(_) {
+    fraction = scale.remainder(branch, Int(scale.due(branch) / scale.whole))
+    return Ranking { owed: carries.of(branch.name) + fraction, parts: [], inlets: [] }
+  }
+
+  var parts = List<Part>(), inlets = List<Ranking>()
+  for at, inlet in branch.inlets {
+    invariant parts.sum(part => part.due)
+      == scale.total * branch.inlets[..at].sum(done => weight(done, scale.basis))
+
+    ranking = rank_branch(inlet, scale, carries)
+    parts.push(Part { due: scale.due(inlet), owed: ranking.owed })
+    inlets.push(ranking)
+  }
+
+  // A share that's a whole number never joins the queue, so its rank doesn't matter.
+  Ranking { owed: rounding.next_in_line(parts, scale.whole) else 0, parts, inlets }
 }
 
 // The wells that could lose a liter are owed at least `rank`, and those that could gain one at
@@ -230,21 +279,26 @@ spec fn is_ranked(rank: Int, share: Share, branch: Branch, scale: Scale, carries
   }
 }
 
-fn divide(branch: Branch, liters: Int, scale: Scale, carries: Carries) -> Share {
+fn divide(
+  branch: Branch,
+  ranking: Ranking,
+  liters: Int,
+  scale: Scale,
+  carries: ProofOnly<Carries>,
+) -> Share {
+  proved require is_ranking(ranking, branch, scale, carries)
   proved require is_rounding(liters, scale.total * weight(branch, scale.basis), scale.whole)
   claim result.liters == liters
   claim adds_up(result, branch)
   claim is_in_proportion(result, branch, scale.total, scale.basis, scale.whole)
   claim has_remainders(result, branch, scale)
   claim repays_most_owed(result, branch, scale, carries)
-  claim if owed(branch, scale, carries) returns rank {
-    is_ranked(rank, result, branch, scale, carries)
-  }
+  claim is_ranked(ranking.owed, result, branch, scale, carries)
 
   remainder = scale.remainder(branch, liters)
   if branch.source is :well(_) { return Share { liters, remainder, inlets: [] } }
 
-  parts = inlet_parts(branch, scale, carries)
+  parts = ranking.parts
   amounts = rounding.split(liters, parts, scale.whole)
   var inlets = List<Share>()
   for at, inlet in branch.inlets {
@@ -254,7 +308,7 @@ fn divide(branch: Branch, liters: Int, scale: Scale, carries: Carries) -> Share 
       is_ranked(parts[done].owed, inlets[done], branch.inlets[done], scale, carries)
     }
 
-    inlets.push(divide(inlet, amounts[at], scale, carries))
+    inlets.push(divide(inlet, ranking.inlets[at], amounts[at], scale, carries))
   }
 
   prove every at in 0..parts.size {
@@ -264,73 +318,21 @@ fn divide(branch: Branch, liters: Int, scale: Scale, carries: Carries) -> Share 
 
   prove shortfall(liters, branch, scale) == parts.sum(part => part.due) - liters * scale.whole
   prove if shortfall(liters, branch, scale) != 0 { parts.sum(part => part.due) % scale.whole != 0 }
-  prove if owed(branch, scale, carries) returns rank {
-    every at in 0..parts.size {
-      if shortfall(liters, branch, scale) > 0
-          and shortfall(inlets[at].liters, branch.inlets[at], scale) > 0 {
-        parts[at].owed <= rank
-      }
+  prove every at in 0..parts.size {
+    if shortfall(liters, branch, scale) > 0
+        and shortfall(inlets[at].liters, branch.inlets[at], scale) > 0 {
+      parts[at].owed <= ranking.owed
     }
   }
 
-  prove if owed(branch, scale, carries) returns rank {
-    every at in 0..parts.size {
-      if shortfall(liters, branch, scale) < 0
-          and shortfall(inlets[at].liters, branch.inlets[at], scale) < 0 {
-        parts[at].owed >= rank
-      }
+  prove every at in 0..parts.size {
+    if shortfall(liters, branch, scale) < 0
+        and shortfall(inlets[at].liters, branch.inlets[at], scale) < 0 {
+      parts[at].owed >= ranking.owed
     }
   }
 
   Share { liters, remainder, inlets }
-}
-
-fn inlet_parts(junction: Branch, scale: Scale, carries: Carries) -> List<Part> {
-  proved require junction.source is :junction
-  claim result.size == junction.inlets.size
-  claim every at, inlet in junction.inlets {
-    result[at].due == scale.total * weight(inlet, scale.basis)
-  }
-
-  claim every at, inlet in junction.inlets {
-    owed(inlet, scale, carries) returns _ and result[at].owed == owed(inlet, scale, carries)
-  }
-
-  claim result.sum(part => part.due) == scale.total * weight(junction, scale.basis)
-
-  var parts = List<Part>()
-  for at, inlet in junction.inlets {
-    invariant parts.sum(part => part.due)
-      == scale.total * junction.inlets[..at].sum(done => weight(done, scale.basis))
-
-    parts.push(Part { due: scale.due(inlet), owed: owed(inlet, scale, carries) })
-  }
-
-  parts
-}
-
-// What the well is owed that would get the liter if this branch were rounded up, before it gets it.
-// Ranking junctions by that well sends each spare liter where it evens out the carries most.
-fn owed(branch: Branch, scale: Scale, carries: Carries) -> Int {
-  claim if branch.source is :well(_) {
-    result
-      == carries.of(branch.name)
-        + shortfall(0, branch, scale).floor_mod(scale.whole) * billion / scale.whole
-  }
-
-  claim if branch.source is :junction {
-    inlet_parts(branch, scale, carries) returns _
-      and rounding.next_in_line(inlet_parts(branch, scale, carries), scale.whole) returns _
-      and result == (rounding.next_in_line(inlet_parts(branch, scale, carries), scale.whole) else 0)
-  }
-
-  match branch.source {
-    :well(_) =>
-      carries.of(branch.name) + scale.remainder(branch, Int(scale.due(branch) / scale.whole))
-
-    // A share that's a whole number never joins the queue, so its rank doesn't matter.
-    :junction => rounding.next_in_line(inlet_parts(branch, scale, carries), scale.whole) else 0
-  }
 }
 
 // Whether each of this well's rows is for no liters, and leaves no remainder.
