@@ -49,6 +49,27 @@ pub fn Filter.read_line<E>(edit self, bytes: [u8], print: fn(Str) fails E) {
     }
   }
 
+  // A line counts on its own date. That day's totals are those it had, and any that the line gives.
+  claim if succeeds {
+    every entries.parse(_) returned parsed {
+      if parsed is some(entry) {
+        @today is some(today)
+          and today.date == entry.date
+          and today.is_closed == (entry.event is :close)
+          and every meter: Id {
+            today.totals.get(meter)
+              == if entry.event is :total(name, liters) and @network.id_of(name) == meter {
+                some(liters)
+              } else {
+                total_on(entry.date, meter, old @today)
+              }
+          }
+      } else {
+        identical(self, old self)
+      }
+    }
+  }
+
   // Nothing but dividing a total changes the carries.
   claim are_latest(@carries, old @carries)
 
@@ -79,6 +100,11 @@ pub fn Filter.read_line<E>(edit self, bytes: [u8], print: fn(Str) fails E) {
 // Ends the stream, which closes its last day.
 pub fn Filter.finish<E>(edit self, print: fn(Str) fails E) { @close_day(print) }
 
+// The meter's total for `date`, if `held` is that day and has one.
+spec fn total_on(date: time.Date, meter: Id, held: Day?) -> Liters? {
+  if held is some(day) and day.date == date { day.totals.get(meter) } else { none }
+}
+
 spec fn are_latest(carries: Carries, at_start: Carries) -> Bool {
   (Carries.settle never called and identical(carries, at_start))
     or (last Carries.settle(settled, _, _) returned _ and identical(carries, settled))
@@ -100,6 +126,17 @@ fn Filter.close_day<E>(edit self, print: fn(Str) fails E) {
     old @today is some(day) and any meter, liters in day.totals {
       liters == total and (old @network).is_traced(meter, tree)
     }
+  }
+
+  // The rows bear the day's date, and it's then closed, so they're never written again.
+  claim before rows.Writer.write(writer, _, _, _) {
+    old @today is some(day) and writer.date == day.date
+  }
+
+  claim if old @today is some(day) {
+    @today is some(closed) and identical(closed, Day { ..day, is_closed: true })
+  } else {
+    @today is none
   }
 
   claim before rows.Writer.write(_, tree, allocation, _) {
@@ -131,6 +168,11 @@ fn Filter.advance_to<E>(edit self, date: time.Date, print: fn(Str) fails E) {
   claim before Network.start_next_day { Filter.close_day returned _ }
   claim if succeeds {
     (Network.start_next_day called) == not (old @today is some(day) and day.date == date)
+  }
+
+  // No day is opened twice.
+  claim if succeeds and old @today is some(day) {
+    day.date < date or (day.date == date and not day.is_closed)
   }
 
   if @today is some(today) {
