@@ -49,6 +49,21 @@ pub fn Filter.read_line<E>(edit self, bytes: [u8], print: fn(Str) fails E) {
     }
   }
 
+  // That's done once, to the network of the line's own day, and nothing else is done to it.
+  claim before Filter.advance_to(filter, date, _) {
+    identical(filter, old self) and last entries.parse returned some(entry) and date == entry.date
+  }
+
+  claim before Network.apply(network, _, _) { is_as_advanced(network) }
+  claim before Network.record_test(network, _, _, _) { is_as_advanced(network) }
+  claim if succeeds {
+    after entries.parse(_) returned some(_) {
+      (last Network.apply(applied, _, _) returned _ and identical(@network, applied))
+        or (last Network.record_test(tested, _, _, _) returned _ and identical(@network, tested))
+        or is_as_advanced(@network)
+    }
+  }
+
   // A line counts on its own date. That day's totals are those it had, and any that the line gives.
   claim if succeeds {
     every entries.parse(_) returned parsed {
@@ -99,6 +114,14 @@ pub fn Filter.read_line<E>(edit self, bytes: [u8], print: fn(Str) fails E) {
 
 // Ends the stream, which closes its last day.
 pub fn Filter.finish<E>(edit self, print: fn(Str) fails E) { @close_day(print) }
+
+// Nothing has been done to `network` since the filter moved to the line's date.
+spec fn is_as_advanced(network: Network) -> Bool {
+  Network.apply never called
+    and Network.record_test never called
+    and last Filter.advance_to(advanced, _, _) returned _
+    and identical(network, advanced.network)
+}
 
 // The meter's total for `date`, if `held` is that day and has one.
 spec fn total_on(date: time.Date, meter: Id, held: Day?) -> Liters? {
@@ -168,6 +191,14 @@ fn Filter.advance_to<E>(edit self, date: time.Date, print: fn(Str) fails E) {
   claim before Network.start_next_day { Filter.close_day returned _ }
   claim if succeeds {
     (Network.start_next_day called) == not (old @today is some(day) and day.date == date)
+  }
+
+  // The old day closes as it stood, and the new one starts from that same network.
+  claim before Filter.close_day(filter, _) { identical(filter, old self) }
+  claim before Network.start_next_day(network) { identical(network, old @network) }
+  claim if succeeds {
+    (Network.start_next_day never called and identical(self, old self))
+      or (last Network.start_next_day(started) returned _ and identical(@network, started))
   }
 
   // No day is opened twice.
