@@ -85,6 +85,23 @@ pub fn Filter.read_line<E>(edit self, bytes: [u8], print: fn(Str) fails E) {
     }
   }
 
+  // Rows are written only by closing a day, which is done once, with the totals that it has.
+  claim never uses rows.Writer.write except [Filter.close_day]
+  claim before Filter.close_day(filter, _) {
+    if filter.today is some(day) {
+      every meter: Id {
+        day.totals.get(meter) == total_on(day.date, meter, old @today)
+      }
+    }
+  }
+
+  claim before Filter.close_day(filter, _) {
+    every Filter.close_day(earlier, _) returned _ {
+      earlier.today is none
+        or (earlier.today is some(closed) and filter.today is some(day) and closed.date < day.date)
+    }
+  }
+
   // Nothing but dividing a total changes the carries.
   claim are_latest(@carries, old @carries)
 
@@ -113,7 +130,12 @@ pub fn Filter.read_line<E>(edit self, bytes: [u8], print: fn(Str) fails E) {
 }
 
 // Ends the stream, which closes its last day.
-pub fn Filter.finish<E>(edit self, print: fn(Str) fails E) { @close_day(print) }
+pub fn Filter.finish<E>(edit self, print: fn(Str) fails E) {
+  claim before Filter.close_day(filter, _) { identical(filter, old self) }
+  claim if succeeds { Filter.close_day returned _ }
+
+  @close_day(print)
+}
 
 // Nothing has been done to `network` since the filter moved to the line's date.
 spec fn is_as_advanced(network: Network) -> Bool {
