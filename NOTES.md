@@ -4,22 +4,29 @@
 - **Can one meter feed another?** Two meters in a row seldom agree, so shares couldn't add up
   exactly to both. For now a meter ends its network, and a line that pipes one onward is refused.
 - **What does an open well with no accepted test get?** For now its estimate is zero, so its
-  neighbors get its oil, and its row says `test=none`. If no open well behind a meter has an
-  estimate above zero, they share by hours open, since the spec leaves volume unallocated only
-  where no well is open.
-- **When does a test start to count?** For now, for the whole of the day on which it's accepted.
-  Days that have closed are never restated.
-- **Should a rerouted well's carry count once, or for each of its rows?** For now for each, so a
-  well that's owed one liter can get a spare liter on every row that day, and repay them later.
-  Counting it once would keep such carries smaller, but would change past days' rows whenever a
-  stream is run again.
+  neighbors get its oil, even one that was open for just a minute, and its row says `test=none`. If
+  no open well behind a meter has an estimate above zero, they share by hours open, including any
+  that tested at zero, since the spec leaves volume unallocated only where no well is open.
+- **When does a test start to count?** For now, for the whole of the day on which it's accepted,
+  so a test of zero at 23:59 takes all of that day's oil from its well. It could instead count from
+  its minute, or from the next day. Days that have closed are never restated.
+- **Should a rerouted well be rounded once a day, or on each of its rows?** For now on each, and
+  each is ranked by the well's whole carry. So a well that's due exactly 3 liters a day, half through
+  each of two junctions, can get 2, 4, 2, 4 and so on. Rounding its day's sum too would keep that
+  within a liter, but would change past days' rows whenever a stream is run again.
+- **Should input that stops partway through a line be refused?** For now a last line needs no line
+  ending, so a feed that dies in `total M 2750` can have 27 liters shared, with exit code 0.
+  Requiring a line ending, or a final `close`, would catch that, but would refuse some typed files.
+- **Should a refused line close the day before it?** For now it does if it parses and has a later
+  date, and doesn't if it can't be parsed. So a mistyped date can let out the rows of an unfinished
+  day. If it never did, a finished day's rows would wait for the next day's mistake to be mended.
 
 ## Rules that must always hold
 1. No liter is made or lost: at the meter and at every junction, the shares add up exactly.
 2. A well that was shut all day gets nothing, whatever rounding owes it.
 3. Volume is unallocated when no well behind the meter was open, and only then.
 4. Each well and each junction gets its exact share, by last accepted test and hours open, rounded
-   up or down to a whole liter.
+   up or down to a whole liter. For one that was rerouted, that holds for each of its rows.
 5. What rounding takes from a well or gives to it is carried forward with that well.
 6. A day's rows come out as soon as the day closes, and never from a day that had a bad line.
 
@@ -28,14 +35,14 @@
 - A total covers only its own date. A meter with no total on a day gets no rows for it, and its
   carries don't change.
 - A meter takes one total a day, and a closed day takes no more lines.
-- A line that can't be parsed closes no day, whatever its date. One that parses and has a later date
-  closes the day before, even if it's then refused.
+- A line ends with LF or CR LF, and is copied with LF. A CR alone doesn't end a line, so a comment
+  runs on past it.
 - Rows follow the order of the day's totals, and then the order in which wells and junctions were
   added. That order also settles a tie for a spare liter.
 - A junction is ranked for a spare liter by what's owed to the well that would receive it.
 - A well that reached a meter by several ways in a day has each row rounded by itself, so its day's
   sum can be off by up to a liter for each row. Its carry takes up the difference.
-- A share that's exactly a whole number is never rounded, whatever its well is owed.
+- A row whose exact share is a whole number is never rounded, whatever its well is owed.
 - A carry stays with its well through shutdowns and reroutings, even to another meter. It's kept to
   a billionth of a liter, and a row shows it as it stands after that meter's total.
 - Shutting what's shut, or opening what's open, changes nothing. Opening a junction doesn't open a

@@ -86,9 +86,9 @@ printed.
 
 Proved, about the network and its hours:
 
-- A shutdown, an opening, a rerouting or an addition takes effect from the minute on its line, and
-  changes nothing else. An accepted test replaces its well's last one, and a rejected one does
-  nothing. A new day starts with things as they were in the last minute of the day before.
+- A shutdown, an opening, a rerouting or an addition takes effect from the date and minute on its
+  line, and changes nothing else. An accepted test replaces its well's last one, and a rejected one
+  does nothing. A new day starts with things as they were in the last minute of the day before.
 - Over all its rows at a meter, a well has exactly the minutes in which it was piped to that meter
   with nothing shut on the way. So rerouting loses none of those and counts none twice, even at
   another meter. Each row has the well's last accepted test.
@@ -110,17 +110,19 @@ Proved, about dividing any total with any carries:
 
 Proved, about closing a day:
 
+- A total is kept until its own day closes, and no longer. A day closes only once.
 - Rows are only written for a total of that day, divided among the wells behind its own meter, and
   there are as many sets of rows as totals.
 - A day that's refused as it closes gets no rows, and none are written after a refused line.
+- A run whose rows couldn't be written never exits with 0 or 1.
 
 Only tested:
 
 - Parsing, and which lines and days are refused, including a routing that would make a loop. The
   proofs would still hold if a good line were refused.
 - Which junctions each row is put behind, and how a rerouted well's minutes are split among its rows.
-- That a day closes at the end of the input and its rows come out at once, and that each total gets
-  its own set of rows, in order.
+- That every line of the input is read, that a day closes at the end of it and its rows come out at
+  once, and that each total gets its own set of rows, in order.
 - The text of the rows, that a total's line is never copied, and that every other line is.
 
 The main test compares the printed rows with a minute-by-minute model on generated streams, down to
@@ -131,4 +133,6 @@ Overflow, indexes and the depth of the network are checked at run time. The proo
 panic or a run that never ends.
 
 A year of 10,000 wells takes about 5 seconds and 13 MB. Memory grows with the network, by about 1 KB
-a well, and not with the length of the stream.
+a well, and not with the length of the stream. Closing a day takes about 300 bytes for each of its
+rows and subtotals, and a rerouted junction repeats all that's behind it for each way that it took.
+So moving 2,000 wells to a new header every minute of a day takes 850 MB.
