@@ -221,3 +221,46 @@ test "the command line" with scenarios {
     expect run_command("--help").stdout.contains("DATE total METER LITERS")
   })
 }
+
+const twins = """
+  2027-01-01 meter M
+  2027-01-01 well W1 M
+  2027-01-01 well W12 M
+  2027-01-01 test W1 1000 accepted
+  2027-01-01 test W12 1000 accepted
+
+  """
+
+const twins_first_rows = """
+  2027-01-01 share W1 1375 via=M open=24:00 test=1000 carry=+0.000
+  2027-01-01 share W12 1375 via=M open=24:00 test=1000 carry=+0.000
+
+  """
+
+fn cut_off_at(line_number: Int, stdout: Str) -> CommandResult {
+  problem = "the last line has no line ending, so it may have been cut off"
+  CommandResult { exit_code: 1, stdout, stderr: "wellshare: line {line_number}: {problem}\n" }
+}
+
+test "a total that's cut off isn't shared" with scenarios {
+  with_tool(() => {
+    expect run_command("", input: "{twins}2027-01-01 total M 27") == cut_off_at(6, twins)
+  })
+}
+
+test "a line that's cut off closes no day" with scenarios {
+  rest = "2027-01-01 total M 2750\n2027-01-02 total M 2600\n2027-01-03T06:00 shut W1"
+  with_tool(() => {
+    scenarios.write_file("in", twins + rest)
+    expect run_command("in") == cut_off_at(8, twins + twins_first_rows)
+  })
+}
+
+test "even a comment or a close needs its line ending" with scenarios {
+  days = "2027-01-01 total M 2750\n2027-01-01 close\n2027-01-02 total M 2600\n"
+  ending = each("# checked by the night sh", "2027-01-02 close")
+  with_tool(() => {
+    expect run_command("", input: twins + days + ending)
+      == cut_off_at(9, "{twins}{twins_first_rows}2027-01-01 close\n")
+  })
+}
