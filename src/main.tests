@@ -1,4 +1,5 @@
 // These tests run the real main on a simulated machine.
+import tasks
 import server/scenarios { CommandResult, becomes_true, run_command, start_command }
 
 const field = """
@@ -262,5 +263,51 @@ test "even a comment or a close needs its line ending" with scenarios {
   with_tool(() => {
     expect run_command("", input: twins + days + ending)
       == cut_off_at(9, "{twins}{twins_first_rows}2027-01-01 close\n")
+  })
+}
+
+// Lines to follow `field`, each with what's printed as soon as the whole of it has come.
+const feed: List<(Text, Text)> = [
+  ("2027-01-01 total M 2750\n", ""),
+  ("# später\r\n", "# später\n"),
+  (" \n", " \n"),
+  ("2027-01-02 total M 26 # late\r\r\n", row_for_a("2027-01-01", 2750)),
+  ("2027-01-02 close\r\n", row_for_a("2027-01-02", 26) + "2027-01-02 close\n"),
+  ("2027-01-03 well B12 M\n", "2027-01-03 well B12 M\n"),
+  ("2027-01-03T06:00 shut B12\n", "2027-01-03T06:00 shut B12\n"),
+]
+
+test "wherever a line is cut off, only the whole lines before it count" with scenarios {
+  at = each(0..feed.size)
+  whole = field + feed[..at].map(((line, _)) => line).join("")
+  printed = field + feed[..at].map(((_, text)) => text).join("")
+  line = feed[at].0.bytes
+  with_tool(() => {
+    for size in 1..line.size {
+      input = concat([whole, line[..size]])
+      scenarios.write_file("in", input)
+      expect run_command("in") == cut_off_at(4 + at, printed)
+      expect run_command("", input: input) == cut_off_at(4 + at, printed)
+    }
+  })
+}
+
+test "a line that comes a character at a time counts once it's whole" with scenarios {
+  with_tool(() => {
+    process = start_command("")
+    process.type_text("\u{feff}{field}")
+    var printed = copy field
+    for (line, text) in feed {
+      for c in line.chars {
+        expect tasks.sleep(10ms) is :woke
+        expect process.stdout() == printed
+        process.type_text("{c}")
+      }
+
+      printed.add(text)
+    }
+
+    process.close_input()
+    expect process.wait_for_exit(1s) == 0 and process.stdout() == printed
   })
 }
