@@ -14,9 +14,6 @@
   each is ranked by the well's whole carry. So a well that's due exactly 3 liters a day, half through
   each of two junctions, can get 2, 4, 2, 4 and so on. Rounding its day's sum too would keep that
   within a liter, but would change past days' rows whenever a stream is run again.
-- **Should input that stops partway through a line be refused?** For now a last line needs no line
-  ending, so a feed that dies in `total M 2750` can have 27 liters shared, with exit code 0.
-  Requiring a line ending, or a final `close`, would catch that, but would refuse some typed files.
 - **Should a refused line close the day before it?** For now it does if it parses and has a later
   date, and doesn't if it can't be parsed. So a mistyped date can let out the rows of an unfinished
   day. If it never did, a finished day's rows would wait for the next day's mistake to be mended.
@@ -29,6 +26,7 @@
    up or down to a whole liter. For one that was rerouted, that holds for each of its rows.
 5. What rounding takes from a well or gives to it is carried forward with that well.
 6. A day's rows come out as soon as the day closes, and never from a day that had a bad line.
+7. No part of a line that's cut off ever affects a row.
 
 ## Other rules
 - Every day has 24 hours. There are no time zones or clock changes.
@@ -37,6 +35,7 @@
 - A meter takes one total a day, and a closed day takes no more lines.
 - A line ends with LF or CR LF, and is copied with LF. A CR alone doesn't end a line, so a comment
   runs on past it.
+- A byte-order mark at the start is dropped. With nothing after it, it's a line that was cut off.
 - Rows follow the order of the day's totals, and then the order in which wells and junctions were
   added. That order also settles a tie for a spare liter.
 - A junction is ranked for a spare liter by what's owed to the well that would receive it.

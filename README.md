@@ -59,6 +59,10 @@ order, and a change with no time is at 00:00. A day closes at `close`, at a line
 or at the end of the input. Volumes are whole liters, up to a trillion. A word that begins with `#`
 starts a comment.
 
+Every line ends with LF or CR LF. A last line without one may have been cut off, so it's a bad line,
+even if it's a comment or `close`. Empty input is fine. Input that's cut exactly between two lines
+can't be told from whole input, so its last day is shared as it stands, with exit code 0.
+
 ## Output
 
 - `DATE share WELL LITERS via=… open=… test=… carry=…` gives the way from the meter to the well, its

@@ -46,6 +46,14 @@ table Keyword | operands: Str {
   close       | ""
 }
 
+// Returns a line without its LF or CR LF.
+pub fn line_text(bytes: [u8]) -> Str {
+  line = bytes.strip_suffix("\n")
+    else fail bad_line("the last line has no line ending, so it may have been cut off")
+
+  (line.strip_suffix("\r") else line).utf8() else fail bad_line("the line isn't UTF-8")
+}
+
 // Returns none for a line that's blank or only a comment.
 pub fn parse(line: Str) -> Entry? {
   words = words_before_comment(line)

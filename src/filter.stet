@@ -23,8 +23,14 @@ pub fn Filter.new(shows_junctions: Bool) -> Filter {
   Filter { network: Network.new(), carries: Carries.new(), today: none, shows_junctions }
 }
 
-// After a failure the day is incomplete, so the caller has to stop, and mustn't finish.
+// Takes a line with its ending. After a failure the day is incomplete, so the caller has to stop,
+// and mustn't finish.
 pub fn Filter.read_line<E>(edit self, bytes: [u8], print: fn(Str) fails E) {
+  // A line that's cut off is refused, changes nothing and closes no day.
+  claim if bytes.last() != '\n' {
+    fails entries.BadLine(_) and identical(self, old self) and Filter.close_day never called
+  }
+
   // The network gets each change and test as it was parsed, and a change at its line's time.
   claim before Network.apply(_, change, minute) {
     last entries.parse returned some(entry)
@@ -105,7 +111,7 @@ pub fn Filter.read_line<E>(edit self, bytes: [u8], print: fn(Str) fails E) {
   // Nothing but dividing a total changes the carries.
   claim are_latest(@carries, old @carries)
 
-  line = bytes.utf8() else fail bad_line("the line isn't UTF-8")
+  line = entries.line_text(bytes)
   entry = entries.parse(line) else return print(line)
   @advance_to(entry.date, print)
 

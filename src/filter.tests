@@ -192,14 +192,15 @@ fn Model.check_spare_liters(edit self, found: [Row], total: Int, uses_tests: Boo
 // Passes a line to the program, and returns what it prints.
 fn Filter.feed(edit self, line: Str) -> List<Text> {
   var printed = List<Text>()
-  @read_line(line, text => printed.push(text))
+  @read_line("{line}\n", text => printed.push(text))
   printed
 }
 
 fn Filter.expect_copied(edit self, line: Str) { expect @feed(line) == [line] }
 
 fn Filter.expect_refused(edit self, line: Str) {
-  expect @read_line(line, _ => panic("a refused line prints nothing")) fails entries.BadLine { .. }
+  input = "{line}\n"
+  expect @read_line(input, _ => panic("a refused line prints nothing")) fails entries.BadLine { .. }
 }
 
 fn Model.add(edit self, name: Str, outlet: Str?, edit filter: Filter) {
@@ -348,7 +349,7 @@ test "damaged input is read or refused, and never panics" (position: u16, new_by
   index = Int(position) % input.size
   if new_byte is some(byte) { input[index] = byte } else { input.truncate(index) }
   for line in input.split('\n') {
-    filter.read_line(line, _ => {}) catch entries.BadLine(_) { return }
+    filter.read_line(concat([line, "\n"]), _ => {}) catch entries.BadLine(_) { return }
   }
 
   filter.finish(_ => {})

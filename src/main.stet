@@ -29,6 +29,26 @@ data Options {
 
 Options is cli.Cli { file as "FILE" }
 
+const byte_order_mark = "\u{feff}"
+
+// Passes on each line as soon as its LF has come, and then whatever follows the last LF. A Reader's
+// own `each_line` drops the endings, so there a line that was cut off looks whole.
+fn each_line_with_ending<E>(take input: io.Reader, handle: fn([u8]) fails E) {
+  var searched = 0
+  while input.fill(searched + 1) > searched {
+    at = input.buffered()[searched..].find('\n') else {
+      searched = input.buffered().size
+      continue
+    }
+
+    handle(input.buffered()[..searched + at + 1])
+    input.skip(searched + at + 1)
+    searched = 0
+  }
+
+  if searched > 0 { handle(input.buffered()) }
+}
+
 fn main() -> u8 {
   // Once a line has been refused, no row is written.
   claim before Filter.read_line { Filter.read_line never failed }
@@ -43,9 +63,10 @@ fn main() -> u8 {
   io.with_stdout(add => {
     // A bad line is caught in here, so that it can't hide a failure to write the days before it.
     {
-      io.reader_or_stdin(options.file?.path()).each_line(line => {
+      each_line_with_ending(io.reader_or_stdin(options.file?.path()), line => {
         line_number += 1
-        stream.read_line(line, text => add("{text}\n"))
+        bytes = if line_number == 1 { line.strip_prefix(byte_order_mark) else line } else { line }
+        stream.read_line(bytes, text => add("{text}\n"))
       })
 
       stream.finish(text => add("{text}\n"))

@@ -10,7 +10,7 @@ const field = """
   """
 
 fn with_tool(scene: fn()) {
-  scenarios.run(main, autostart: false, files: [("in", "{field}2027-01-01 total M 5")], scene)
+  scenarios.run(main, autostart: false, files: [("in", "{field}2027-01-01 total M 5\n")], scene)
 }
 
 fn row_for_a(date: Str, liters: Int) -> Text {
@@ -32,6 +32,7 @@ test "totals are replaced when their day closes, and other lines are copied" wit
 
     2027-01-03 shut M
     2027-01-03 total M 7
+
     """
   output = """
     # North field
@@ -120,7 +121,7 @@ test "--junctions puts each junction's subtotal above what's behind it" with sce
 
     """
   with_tool(() => {
-    expect run_command("--junctions", input: "{setup}2027-01-01 total M 8")
+    expect run_command("--junctions", input: "{setup}2027-01-01 total M 8\n")
       == CommandResult { stdout: setup + output }
   })
 }
@@ -155,7 +156,10 @@ table Mistake  | lines: Str             | message: Str {
 test "a bad line stops the run, and the open day gets no rows" with scenarios {
   mistake = each(Mistake.all)
   with_tool(() => {
-    expect run_command("", input: "{field}2027-01-01 total M 5\n{mistake.lines}\n2027-01-09 close")
+    expect run_command(
+      "",
+      input: "{field}2027-01-01 total M 5\n{mistake.lines}\n2027-01-09 close\n",
+    )
       == CommandResult {
         exit_code: 1,
         stdout: field,
@@ -166,7 +170,7 @@ test "a bad line stops the run, and the open day gets no rows" with scenarios {
 
 test "a line that isn't UTF-8 is refused, even in a comment" with scenarios {
   with_tool(() => {
-    scenarios.write_file("in", concat(["{field}2027-01-01 total M 5\n# ", [0xff]]))
+    scenarios.write_file("in", concat(["{field}2027-01-01 total M 5\n# ", [0xff], "\n"]))
     expect run_command("in") == CommandResult {
       exit_code: 1,
       stdout: field,
@@ -177,7 +181,7 @@ test "a line that isn't UTF-8 is refused, even in a comment" with scenarios {
 
 test "a day keeps its rows when the next day's first line can't be applied" with scenarios {
   with_tool(() => {
-    expect run_command("", input: "{field}2027-01-01 total M 5\n2027-01-02 shut X")
+    expect run_command("", input: "{field}2027-01-01 total M 5\n2027-01-02 shut X\n")
       == CommandResult {
         exit_code: 1,
         stdout: field + row_for_a("2027-01-01", 5),
@@ -190,7 +194,8 @@ test "a day that's refused as it closes prints no rows, even for a sound meter" 
   var setup = "{field}2027-01-01 meter J0\n"
   for level in 1..=4096 { setup.add("2027-01-01 junction J{level} J{level - 1}\n") }
   totals = "2027-01-01 total M 5\n2027-01-02 total M 6\n2027-01-02 total J0 7\n"
-  (ending, line_number) = each(("", 4103), ("2027-01-02 close", 4104), ("2027-01-03 shut A", 4104))
+  (ending, line_number) =
+    each(("", 4103), ("2027-01-02 close\n", 4104), ("2027-01-03 shut A\n", 4104))
   problem = "the network behind 'J0' is more than 4096 levels deep"
   with_tool(() => {
     expect run_command("", input: setup + totals + ending) == CommandResult {
@@ -204,11 +209,11 @@ test "a day that's refused as it closes prints no rows, even for a sound meter" 
 test "times can't go back, and a closed day stays closed" with scenarios {
   with_tool(() => {
     noon = "{field}2027-01-01T12:00 {each("shut A", "test A 1 rejected")}\n"
-    expect run_command("", input: "{noon}2027-01-01T11:59 test A 1 accepted").stderr
+    expect run_command("", input: "{noon}2027-01-01T11:59 test A 1 accepted\n").stderr
       == "wellshare: line 5: 11:59 is out of order, since it follows 12:00\n"
-    expect run_command("", input: "{noon}2027-01-01 open A").stderr
+    expect run_command("", input: "{noon}2027-01-01 open A\n").stderr
       == "wellshare: line 5: a change with no time is at 00:00, which is out of order, since it follows 12:00\n"
-    expect run_command("", input: "{field}2027-01-01 close\n2027-01-01 total M 1").stderr
+    expect run_command("", input: "{field}2027-01-01 close\n2027-01-01 total M 1\n").stderr
       == "wellshare: line 5: 2027-01-01 is already closed\n"
   })
 }
@@ -276,6 +281,12 @@ const feed: List<(Text, Text)> = [
   ("2027-01-03 well B12 M\n", "2027-01-03 well B12 M\n"),
   ("2027-01-03T06:00 shut B12\n", "2027-01-03T06:00 shut B12\n"),
 ]
+
+test "a byte-order mark with nothing after it is a line that's cut off" with scenarios {
+  with_tool(() => {
+    expect run_command("", input: "\u{feff}") == cut_off_at(1, "")
+  })
+}
 
 test "wherever a line is cut off, only the whole lines before it count" with scenarios {
   at = each(0..feed.size)

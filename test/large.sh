@@ -63,3 +63,15 @@ grep -qF "the network behind 'J0' is more than 4096 levels deep" err
 } > moved
 (ulimit -t 5; "$PROGRAM" moved > out) || { echo "a deep network failed or took over 5 s"; exit 1; }
 [ "$(grep -c '^2027-01-01 share W 1 via=J0/H' out)" = 24 ]
+
+# A 100 MB line is read in time that follows its length, and is refused if it's cut off.
+{ printf '# '; head -c 100000000 /dev/zero | tr '\0' x; } > long
+code=0
+cat long | (ulimit -t 5; "$PROGRAM" > out 2> err) || code=$?
+[ "$code" = 1 ]
+[ ! -s out ]
+grep -q 'line 1: .*line ending' err
+
+echo >> long
+cat long | (ulimit -t 5; "$PROGRAM" > out)
+cmp long out
