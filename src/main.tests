@@ -322,3 +322,28 @@ test "a line that comes a character at a time counts once it's whole" with scena
     expect process.wait_for_exit(1s) == 0 and process.stdout() == printed
   })
 }
+
+fn stray_return_at(line_number: Int, stdout: Str) -> CommandResult {
+  problem = "there's a carriage return inside the line, and only LF or CR LF ends one"
+  CommandResult { exit_code: 1, stdout, stderr: "wellshare: line {line_number}: {problem}\n" }
+}
+
+test "a carriage return in a comment can't hide the next line" with scenarios {
+  rest = "2027-01-01T06:00 shut W1 # pump\r2027-01-01T07:00 open W1\n2027-01-01 total M 2750\n"
+  with_tool(() => {
+    expect run_command("", input: twins + rest) == stray_return_at(6, twins)
+  })
+}
+
+test "carriage returns can end a line" with scenarios {
+  copied = "{twins}2027-01-01T06:00 shut W1 # pump\n2027-01-01T07:00 open W1\n"
+  input = copied.replace("\n", "\r\n") + "2027-01-01 total M 2750 # ticket 4\r\r\n"
+  output = """
+    2027-01-01 share W1 1346 via=M open=23:00 test=1000 carry=-0.255
+    2027-01-01 share W12 1404 via=M open=24:00 test=1000 carry=+0.255
+
+    """
+  with_tool(() => {
+    expect run_command("", input: input) == CommandResult { stdout: copied + output }
+  })
+}
