@@ -46,6 +46,13 @@ table Keyword | operands: Str {
   close       | ""
 }
 
+// The line ends with an LF, and nothing but a CR or an LF comes after any CR in it.
+pub spec fn is_intact(bytes: [u8]) -> Bool {
+  bytes.last() == '\n' and every at in 1..bytes.size {
+    if bytes[at - 1] == '\r' { bytes[at] is '\r' | '\n' }
+  }
+}
+
 // Returns a line without its LF or CR LF.
 pub fn line_text(bytes: [u8]) -> Str {
   line = bytes.strip_suffix("\n")

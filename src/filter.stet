@@ -26,8 +26,8 @@ pub fn Filter.new(shows_junctions: Bool) -> Filter {
 // Takes a line with its ending. After a failure the day is incomplete, so the caller has to stop,
 // and mustn't finish.
 pub fn Filter.read_line<E>(edit self, bytes: [u8], print: fn(Str) fails E) {
-  // A line that's cut off is refused, changes nothing and closes no day.
-  claim if bytes.last() != '\n' {
+  // A line that's cut off or has a CR inside it is refused, changes nothing and closes no day.
+  claim if not entries.is_intact(bytes) {
     fails entries.BadLine(_) and identical(self, old self) and Filter.close_day never called
   }
 

@@ -282,6 +282,13 @@ const feed: List<(Text, Text)> = [
   ("2027-01-03T06:00 shut B12\n", "2027-01-03T06:00 shut B12\n"),
 ]
 
+// The input up to that line of the feed, and what it prints.
+fn feed_before(at: Int) -> (Text, Text) {
+  input = feed[..at].map(((line, _)) => line).join("")
+  printed = feed[..at].map(((_, text)) => text).join("")
+  (field + input, field + printed)
+}
+
 test "a byte-order mark with nothing after it is a line that's cut off" with scenarios {
   with_tool(() => {
     expect run_command("", input: "\u{feff}") == cut_off_at(1, "")
@@ -290,8 +297,7 @@ test "a byte-order mark with nothing after it is a line that's cut off" with sce
 
 test "wherever a line is cut off, only the whole lines before it count" with scenarios {
   at = each(0..feed.size)
-  whole = field + feed[..at].map(((line, _)) => line).join("")
-  printed = field + feed[..at].map(((_, text)) => text).join("")
+  (whole, printed) = feed_before(at)
   line = feed[at].0.bytes
   with_tool(() => {
     for size in 1..line.size {
@@ -345,5 +351,27 @@ test "carriage returns can end a line" with scenarios {
     """
   with_tool(() => {
     expect run_command("", input: input) == CommandResult { stdout: copied + output }
+  })
+}
+
+test "a carriage return is refused wherever more of the line follows it" with scenarios {
+  at = each(0..feed.size)
+  (whole, printed) = feed_before(at)
+  line = feed[at].0.bytes
+  returns = each("\r", "\r\r")
+  with_tool(() => {
+    for place in 0..min(line.find_or_end('\r'), line.size - 1) {
+      input = concat([whole, line[..place], returns, line[place..], "2027-01-09 close\n"])
+      expect run_command("", input: input) == stray_return_at(4 + at, printed)
+    }
+  })
+}
+
+test "only the last carriage return at the end of a line is dropped" with scenarios {
+  entry = each("", " ", "# note", "2027-01-01 shut A", "2027-01-01 close # done")
+  extra = "\r".repeat(each(0..3))
+  with_tool(() => {
+    expect run_command("", input: "{field}{entry}{extra}\r\n")
+      == CommandResult { stdout: "{field}{entry}{extra}\n" }
   })
 }
