@@ -26,15 +26,14 @@
    up or down to a whole liter. For one that was rerouted, that holds for each of its rows.
 5. What rounding takes from a well or gives to it is carried forward with that well.
 6. A day's rows come out as soon as the day closes, and never from a day that had a bad line.
-7. No part of a line that's cut off ever affects a row.
+7. No part of a line that's cut off, or that has a CR inside it, ever affects a row.
 
 ## Other rules
 - Every day has 24 hours. There are no time zones or clock changes.
 - A total covers only its own date. A meter with no total on a day gets no rows for it, and its
   carries don't change.
 - A meter takes one total a day, and a closed day takes no more lines.
-- A line ends with LF or CR LF, and is copied with LF. A CR alone doesn't end a line, so a comment
-  runs on past it.
+- A line is copied with LF in place of CR LF. Any more CRs just before that ending are copied too.
 - A byte-order mark at the start is dropped. With nothing after it, it's a line that was cut off.
 - Rows follow the order of the day's totals, and then the order in which wells and junctions were
   added. That order also settles a tie for a spare liter.

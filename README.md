@@ -63,6 +63,9 @@ Every line ends with LF or CR LF. A last line without one may have been cut off,
 even if it's a comment or `close`. Empty input is fine. Input that's cut exactly between two lines
 can't be told from whole input, so its last day is shared as it stands, with exit code 0.
 
+A CR with more of the line after it makes a bad line too, even in a comment, where it could hide the
+next line.
+
 ## Output
 
 - `DATE share WELL LITERS via=… open=… test=… carry=…` gives the way from the meter to the well, its

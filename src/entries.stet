@@ -55,8 +55,14 @@ pub spec fn is_intact(bytes: [u8]) -> Bool {
 
 // Returns a line without its LF or CR LF.
 pub fn line_text(bytes: [u8]) -> Str {
+  claim if succeeds { is_intact(bytes) }
+
   line = bytes.strip_suffix("\n")
     else fail bad_line("the last line has no line ending, so it may have been cut off")
+
+  if line.find('\r') is some(first) and line.skip(first, "\r") < line.size {
+    fail bad_line("there's a carriage return inside the line, and only LF or CR LF ends one")
+  }
 
   (line.strip_suffix("\r") else line).utf8() else fail bad_line("the line isn't UTF-8")
 }
