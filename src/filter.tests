@@ -92,11 +92,29 @@ fn is_behind(way: Str, place: Str) -> Bool { "{way}/".starts_with("{place}/") }
 
 fn last_name(way: Str) -> Str { way.split('/').last() else panic("a way has a name") }
 
+type Rule = test_times_hours | untested_alone | hours | unallocated
+
+// The first rule that applies, by the tests of the wells that flowed to the meter.
+fn Model.rule_for(self, meter: Str) -> Rule {
+  open = @minutes_open.keys().filter(way => is_behind(way, meter) and @minutes_open[way] > 0)
+  if open.any(way => @rates.get(last_name(way)) is some(rate) and rate > 0) {
+    return :test_times_hours
+  }
+
+  if open.any(way => not @rates.has(last_name(way))) { return :untested_alone }
+  if open.is_empty() { :unallocated } else { :hours }
+}
+
 // The weight of all the wells at or behind a place.
-fn Model.weight(self, place: Str, uses_tests: Bool) -> Int {
+fn Model.weight(self, place: Str, rule: Rule) -> Int {
   var sum = 0
   for way, minutes in @minutes_open {
-    rate = if uses_tests { @rates.get(last_name(way)) else 0 } else { 1 }
+    rate = match rule {
+      :test_times_hours => @rates.get(last_name(way)) else 0
+      :untested_alone => if @rates.has(last_name(way)) { 0 } else { 1 }
+      :hours | :unallocated => 1
+    }
+
     if is_behind(way, place) { sum += minutes * rate }
   }
 
@@ -132,24 +150,24 @@ fn Model.check_total(edit self, meter: Str, total: Int, all_rows: [Row]) {
   expect found.filter(row => row.kind != "unallocated").map(row => row.way())
     == ways.sorted_by(way => way.split('/').map(name => @added.find(name) else panic("not added")))
 
-  any_open = @weight(meter, false) > 0
+  rule = @rule_for(meter)
+  any_open = rule is not :unallocated
   unallocated = found.filter(row => row.kind == "unallocated").map(row => row.liters)
   expect unallocated == if any_open { [] } else { [total] }
   expect wells.sum(row => row.liters) + unallocated.sum() == total
 
-  uses_tests = @weight(meter, true) > 0
-  whole = @weight(meter, uses_tests)
+  whole = @weight(meter, rule)
   for row in found.filter(row => row.kind != "unallocated") {
     way = row.way()
     expect row.liters == wells.filter(well => is_behind(well.way(), way)).sum(well => well.liters)
-    exact = if any_open { F64(total * @weight(way, uses_tests)) / F64(whole) } else { 0.0 }
+    exact = if any_open { F64(total * @weight(way, rule)) / F64(whole) } else { 0.0 }
     expect exact.floor() <= F64(row.liters) <= exact.ceil()
     if row.kind == "share" {
       @owed.get_or_insert(row.name, 0.0) += exact - F64(row.liters)
     }
   }
 
-  if any_open { @check_spare_liters(found, total, uses_tests, whole) }
+  if any_open { @check_spare_liters(found, total, rule, whole) }
   for row in wells {
     expect row.details["open"] == clock(@minutes_open[row.way()])
     expect row.details["test"] == if @rates.get(row.name) is some(rate) { "{rate}" } else { "none" }
@@ -161,8 +179,8 @@ fn Model.check_total(edit self, meter: Str, total: Int, all_rows: [Row]) {
 // A liter could move from one well's row to another's if all that it would leave was rounded up,
 // and all that it would enter was rounded down. Then the well that has it must have been owed more,
 // or as much and come first. Only one way of rounding a total passes this.
-fn Model.check_spare_liters(edit self, found: [Row], total: Int, uses_tests: Bool, whole: Int) {
-  dues = Map.of(found, row => (row.way(), total * @weight(row.way(), uses_tests)))
+fn Model.check_spare_liters(edit self, found: [Row], total: Int, rule: Rule, whole: Int) {
+  dues = Map.of(found, row => (row.way(), total * @weight(row.way(), rule)))
   shortfalls = Map.of(found, row => (row.way(), dues[row.way()] - row.liters * whole))
   wells = found.filter(row => row.kind == "share").map(row => row.way())
   ranks = wells.map(way => {
@@ -305,8 +323,8 @@ fn check_against_model(steps: [Step]) {
 test "the rows agree with the model" (steps: List<Step>) { check_against_model(steps) }
 
 // Generated lists are short, and leave most wells untested. These steps mostly keep wells open and
-// tested, and move them several times a day.
-fn busy_step(edit rng: random.Rng) -> Step {
+// tested, and move them several times a day. Their tests are from 0 to `top_rate`.
+fn busy_step(edit rng: random.Rng, top_rate: Volume) -> Step {
   well = Well.all[rng.below(Well.all.size)]
   meter = Meter.all[rng.below(Meter.all.size)]
   junction = Junction.all[rng.below(Junction.all.size)]
@@ -318,7 +336,7 @@ fn busy_step(edit rng: random.Rng) -> Step {
     6..=8 => :open(valve)
     9..=11 => :pipe(source, :junction(junction))
     12 => :pipe(source, :meter(meter))
-    13..=14 => :test(well, rng.below(12), is_accepted: rng.below(4) > 0)
+    13..=14 => :test(well, rng.below(top_rate + 1), is_accepted: rng.below(4) > 0)
     15..=16 => :total(meter, rng.below(30))
     17 => :end_day_without_close(1 + rng.below(3))
     else => :end_day(rng.below(30), rng.below(30))
@@ -328,7 +346,14 @@ fn busy_step(edit rng: random.Rng) -> Step {
 test "the rows agree with the model through weeks of busy days" (seed: u64) {
   set_time_limit(120s)
   var rng = random.new(seed)
-  check_against_model(List.filled_by(120, _ => busy_step(edit rng)))
+  check_against_model(List.filled_by(120, _ => busy_step(edit rng, top_rate: 11)))
+}
+
+test "the rows agree with the model while the wells are testing dry" (seed: u64) {
+  set_time_limit(120s)
+  var rng = random.new(seed)
+  top_rate = rng.below(2)
+  check_against_model(List.filled_by(120, _ => busy_step(edit rng, top_rate)))
 }
 
 const every_kind_of_line = """

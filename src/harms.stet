@@ -39,3 +39,24 @@ pub proof fn only_unexplained_oil_is_unallocated(
     }
   }
 }
+
+// A well that tested at zero gets nothing from a meter, whatever it's owed, if oil could have
+// come there from any well that didn't.
+pub proof fn dry_well_gets_nothing(
+  field: Network,
+  name: Str,
+  dry: Id,
+  other: Id,
+  meter: Id,
+  total: Liters,
+  carries: Carries,
+) {
+  require field.id_of(name) == dry and field.last_test(dry) == 0 and field.is_meter(meter)
+  require field.is_well(other) and field.last_test(other) != 0
+  require any minute in 0..minutes_per_day { field.flows(other, meter, minute) }
+  claim if field.trace(meter) returns tree {
+    if allocate(tree, total, carries) returns allocation {
+      has_nothing(name, allocation.share, tree)
+    }
+  }
+}

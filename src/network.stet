@@ -91,6 +91,11 @@ pub spec fn Network.is_meter(self, id: Id) -> Bool {
 
 pub spec fn Network.is_well(self, id: Id) -> Bool { @node(id) is some(node) and node.kind is :well }
 
+// The well's last accepted test, if it has one.
+pub spec fn Network.last_test(self, id: Id) -> Liters? {
+  if @node(id) is some(node) { node.rate } else { none }
+}
+
 spec fn Network.outlet_now(self, id: Id) -> Id? {
   opaque
   if @node(id) is some(node) { node.outlet } else { none }
