@@ -3,10 +3,8 @@
 ## Open questions about the spec
 - **Can one meter feed another?** Two meters in a row seldom agree, so shares couldn't add up
   exactly to both. For now a meter ends its network, and a line that pipes one onward is refused.
-- **What does an open well with no accepted test get?** For now its estimate is zero, so its
-  neighbors get its oil, even one that was open for just a minute, and its row says `test=none`. If
-  no open well behind a meter has an estimate above zero, they share by hours open, including any
-  that tested at zero, since the spec leaves volume unallocated only where no well is open.
+- **What does an open well with no accepted test get beside a tested one?** For now nothing, if that
+  one tested above zero, even if it was open for just a minute.
 - **When does a test start to count?** For now, for the whole of the day on which it's accepted,
   so a test of zero at 23:59 takes all of that day's oil from its well. It could instead count from
   its minute, or from the next day. Days that have closed are never restated.
@@ -22,11 +20,13 @@
 1. No liter is made or lost: at the meter and at every junction, the shares add up exactly.
 2. A well that was shut all day gets nothing, whatever rounding owes it.
 3. Volume is unallocated when no well behind the meter was open, and only then.
-4. Each well and each junction gets its exact share, by last accepted test and hours open, rounded
-   up or down to a whole liter. For one that was rerouted, that holds for each of its rows.
+4. Each well and each junction gets its exact share, by the first rule in README.md that applies,
+   rounded up or down to a whole liter. For one that was rerouted, that holds for each of its rows.
 5. What rounding takes from a well or gives to it is carried forward with that well.
 6. A day's rows come out as soon as the day closes, and never from a day that had a bad line.
 7. No part of a line that's cut off, or that has a CR inside it, ever affects a row.
+8. A well whose last accepted test is zero gets nothing from a meter, whatever it's owed, unless
+   every well open to that meter that day also tested at zero.
 
 ## Other rules
 - Every day has 24 hours. There are no time zones or clock changes.

@@ -74,6 +74,14 @@ next line.
 - `DATE unallocated METER LITERS` is a total with no open well behind it.
 - `DATE subtotal JUNCTION LITERS via=…` is a junction's share, and is printed with `--junctions`.
 
+A meter's total is divided by the first of these rules that applies. A well is open if it flowed to
+that meter for at least a minute that day.
+
+1. If any open well has a test above zero: by test times hours.
+2. If any open well has no accepted test: among those wells alone, by hours.
+3. If any well is open, all having tested at zero: by hours.
+4. Otherwise it's unallocated.
+
 Each share is rounded up or down, and spare liters go to the wells that are owed most. Nothing is
 saved between runs, so to keep the carries, run the stream from its start.
 
@@ -100,6 +108,8 @@ Proved, about the network and its hours:
   with nothing shut on the way. So rerouting loses none of those and counts none twice, even at
   another meter. Each row has the well's last accepted test.
 - A well that was shut all day gets nothing, whatever it's owed.
+- Nor does a well whose last accepted test is zero, at a meter where any well was open that has a
+  higher test or none.
 - The whole total is unallocated if no well had such a minute, and none of it otherwise.
 
 Proved, about dividing any total with any carries:
@@ -107,8 +117,8 @@ Proved, about dividing any total with any carries:
 - The shares and the unallocated volume add up to the total. At every junction, the inlets' shares
   add up to the junction's. No share is negative.
 - Every well's and junction's share is its exact proportion of the total, rounded up or down. The
-  proportion is by test times hours, or by hours alone if all those estimates are zero. For one
-  that was rerouted, that holds for each of its rows.
+  proportion is by the first of the rules above that applies. For one that was rerouted, that holds
+  for each of its rows.
 - A well's carry changes by its exact share less the liters that it got, with each row's difference
   rounded down to a billionth of a liter. Each total is divided by the carries that the last one left.
 - No spare liter could be moved to a row that's owed more, or that's owed as much and comes first,

@@ -12,15 +12,19 @@ pub type Branch {
   pub readonly name: Text,
   pub readonly source: Source,
   pub readonly inlets: List<Branch>,
-  pub readonly open_minutes: Weight,  // For a junction, the sum over its wells.
-  pub readonly estimate: Weight,      // In liters a day times minutes.
+  pub readonly open_minutes: Weight,      // For a junction, the sum over its wells.
+  pub readonly untested_minutes: Weight,  // The same, of the wells with no accepted test.
+  pub readonly estimate: Weight,          // In liters a day times minutes.
 }
   claim match @source {
-    :well(rate) => @inlets.is_empty() and @estimate == (rate else 0) * @open_minutes
+    :well(rate) => @inlets.is_empty()
+      and @untested_minutes == (if rate is none { @open_minutes } else { 0 })
+      and @estimate == (rate else 0) * @open_minutes
     :junction => @open_minutes == @inlets.sum(inlet => inlet.open_minutes)
+      and @untested_minutes == @inlets.sum(inlet => inlet.untested_minutes)
       and @estimate == @inlets.sum(inlet => inlet.estimate)
   }
-  claim if @open_minutes == 0 { @estimate == 0 }
+  claim if @open_minutes == 0 { @untested_minutes == 0 and @estimate == 0 }
 
 // A well's open minutes, over all the places where it is in the tree.
 pub spec fn minutes_of(name: Str, branch: Branch) -> Int {
@@ -32,22 +36,42 @@ pub spec fn minutes_of(name: Str, branch: Branch) -> Int {
   }
 }
 
+// Wherever the well is in the tree, it has this test.
+pub spec fn has_test(name: Str, test: Liters?, branch: Branch) -> Bool {
+  match branch.source {
+    :well(rate) => branch.name != name or rate == test
+    :junction => every inlet in branch.inlets { has_test(name, test, inlet) }
+  }
+}
+
+// An open well that didn't test at zero counts toward one of these sums.
+pub proof fn counts_unless_dry(name: Str, test: Liters?, branch: Branch) {
+  require has_test(name, test, branch) and test != 0 and minutes_of(name, branch) > 0
+  claim branch.estimate > 0 or branch.untested_minutes > 0
+
+  if branch.inlets.first_where(inlet => minutes_of(name, inlet) > 0) is some(inlet) {
+    counts_unless_dry(name, test, inlet)
+  }
+}
+
 pub fn well(name: Str, rate: Liters?, open_minutes: OpenMinutes) -> Branch {
   Branch {
     name,
     source: :well(rate),
     inlets: [],
     open_minutes,
+    untested_minutes: if rate is none { open_minutes } else { 0 },
     estimate: (rate else 0) * open_minutes,
   }
 }
 
 pub fn junction(name: Str, take inlets: List<Branch>) -> Branch {
-  var open_minutes: Weight = 0, estimate: Weight = 0
+  var open_minutes: Weight = 0, untested_minutes: Weight = 0, estimate: Weight = 0
   for inlet in inlets {
     open_minutes += inlet.open_minutes
+    untested_minutes += inlet.untested_minutes
     estimate += inlet.estimate
   }
 
-  Branch { name, source: :junction, inlets, open_minutes, estimate }
+  Branch { name, source: :junction, inlets, open_minutes, untested_minutes, estimate }
 }

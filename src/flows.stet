@@ -102,6 +102,15 @@ proof fn has_open_well(network: Network, branch: Branch) {
   }
 }
 
+pub proof fn has_last_test(network: Network, name: Str, well: Id, branch: Branch) {
+  require network.has_true_wells(branch) and network.id_of(name) == well
+  claim has_test(name, network.last_test(well), branch)
+
+  prove every inlet in branch.inlets { has_test(name, network.last_test(well), inlet) } by {
+    has_last_test(network, name, well, inlet)
+  }
+}
+
 proof fn takes_one_way(network: Network, pipes: Int, well: Id, minute: Minute) {
   decreases max(pipes, 0)
   claim every place: Id {

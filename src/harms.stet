@@ -1,4 +1,5 @@
 // What must never happen to a well or to a total, from the network's record of a day to the shares.
+import ./branches
 import ./entries { Liters, minutes_per_day }
 import ./network { Id, Network }
 import ./sharing { Carries, allocate, has_nothing }
@@ -46,17 +47,24 @@ pub proof fn dry_well_gets_nothing(
   field: Network,
   name: Str,
   dry: Id,
+  other_name: Str,
   other: Id,
   meter: Id,
   total: Liters,
   carries: Carries,
 ) {
   require field.id_of(name) == dry and field.last_test(dry) == 0 and field.is_meter(meter)
-  require field.is_well(other) and field.last_test(other) != 0
+  require field.id_of(other_name) == other and field.is_well(other) and field.last_test(other) != 0
   require any minute in 0..minutes_per_day { field.flows(other, meter, minute) }
   claim if field.trace(meter) returns tree {
     if allocate(tree, total, carries) returns allocation {
       has_nothing(name, allocation.share, tree)
     }
+  }
+
+  if field.trace(meter) returns tree {
+    network.has_last_test(field, name, dry, tree)
+    network.has_last_test(field, other_name, other, tree)
+    branches.counts_unless_dry(other_name, field.last_test(other), tree)
   }
 }

@@ -4,7 +4,7 @@
 // change overwrites the rest of it. Changes have to come in the order of their times.
 part flows
 
-import ./branches { Branch, minutes_of }
+import ./branches { Branch, has_test, minutes_of }
 import ./entries { Change, Liters, Minute, Verdict, bad_line, minutes_per_day }
 import ./minutes { Minutes, all_day, no_minutes }
 

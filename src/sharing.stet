@@ -1,5 +1,5 @@
 // Divides a meter's total down through the branches behind it.
-import ./branches { Branch, Weight, minutes_of }
+import ./branches { Branch, Weight, has_test, minutes_of }
 import ./entries { Liters }
 import ./rounding { Due, Part, Whole, is_rounding }
 
@@ -67,7 +67,7 @@ fn Carries.add_remainders(edit self, branch: Branch, share: Share) {
 pub data Allocation { share: Share, unallocated: Liters }
 
 spec type Way = up | down
-type Basis = by_estimate | by_hours
+type Basis = by_estimate | by_untested_hours | by_hours
 
 // A branch's exact share is `total * weight / whole` liters.
 data Scale { total: Liters, basis: Basis, whole: Whole }
@@ -75,6 +75,7 @@ data Scale { total: Liters, basis: Basis, whole: Whole }
 fn weight(branch: Branch, basis: Basis) -> Weight {
   match basis {
     :by_estimate => branch.estimate
+    :by_untested_hours => branch.untested_minutes
     :by_hours => branch.open_minutes
   }
 }
@@ -94,6 +95,16 @@ spec fn adds_up(share: Share, branch: Branch) -> Bool {
     and every at in 0..branch.inlets.size { adds_up(share.inlets[at], branch.inlets[at]) }
 }
 
+// What the rules give a branch's share in proportion to. It's kept apart from `weight`, to check
+// it.
+spec fn stake(branch: Branch, basis: Basis) -> Int {
+  match basis {
+    :by_estimate => branch.estimate
+    :by_untested_hours => branch.untested_minutes
+    :by_hours => branch.open_minutes
+  }
+}
+
 // Every well and junction has its exact share of `total`, rounded up or down.
 spec fn is_in_proportion(
   share: Share,
@@ -102,11 +113,7 @@ spec fn is_in_proportion(
   basis: Basis,
   whole: Int,
 ) -> Bool {
-  is_rounding(
-    share.liters,
-    total * if basis is :by_estimate { branch.estimate } else { branch.open_minutes },
-    whole,
-  )
+  is_rounding(share.liters, total * stake(branch, basis), whole)
     and share.inlets.size == branch.inlets.size
     and every at in 0..branch.inlets.size {
       is_in_proportion(share.inlets[at], branch.inlets[at], total, basis, whole)
@@ -119,6 +126,10 @@ spec fn scale_for(meter: Branch, total: Liters) -> Scale {
     return Scale { total, basis: :by_estimate, whole: meter.estimate }
   }
 
+  if meter.untested_minutes > 0 {
+    return Scale { total, basis: :by_untested_hours, whole: meter.untested_minutes }
+  }
+
   if meter.open_minutes > 0 {
     return Scale { total, basis: :by_hours, whole: meter.open_minutes }
   }
@@ -128,8 +139,7 @@ spec fn scale_for(meter: Branch, total: Liters) -> Scale {
 
 // How far `liters` falls short of the branch's exact share, times the scale's `whole`.
 spec fn shortfall(liters: Int, branch: Branch, scale: Scale) -> Int {
-  scale.total * (if scale.basis is :by_estimate { branch.estimate } else { branch.open_minutes })
-    - liters * scale.whole
+  scale.total * stake(branch, scale.basis) - liters * scale.whole
 }
 
 // Every remainder is the exact share less the liters given, rounded down to a billionth of a liter.
@@ -195,6 +205,8 @@ pub fn allocate(meter: Branch, total: Liters, carries: Carries) -> Allocation {
   claim adds_up(result.share, meter)
   claim if meter.estimate > 0 {
     is_in_proportion(result.share, meter, total, :by_estimate, meter.estimate)
+  } else if meter.untested_minutes > 0 {
+    is_in_proportion(result.share, meter, total, :by_untested_hours, meter.untested_minutes)
   } else if meter.open_minutes > 0 {
     is_in_proportion(result.share, meter, total, :by_hours, meter.open_minutes)
   } else {
@@ -209,9 +221,20 @@ pub fn allocate(meter: Branch, total: Liters, carries: Carries) -> Allocation {
     no_minutes_in_branch(well, result.share, meter, scale_for(meter, total))
   }
 
+  claim every well: Text {
+    if has_test(well, 0, meter) and (meter.estimate > 0 or meter.untested_minutes > 0) {
+      has_nothing(well, result.share, meter)
+    }
+  } by {
+    dry_in_branch(well, result.share, meter, scale_for(meter, total))
+  }
+
   scale = if meter.estimate > 0 {
     Scale { total, basis: :by_estimate, whole: meter.estimate }
+  } else if meter.untested_minutes > 0 {
+    Scale { total, basis: :by_untested_hours, whole: meter.untested_minutes }
   } else if meter.open_minutes > 0 {
+    // Every open well tested at zero, but the oil came from somewhere.
     Scale { total, basis: :by_hours, whole: meter.open_minutes }
   } else {
     // No well was open, so there's nothing to divide.
@@ -355,5 +378,19 @@ proof fn no_minutes_in_branch(well: Str, share: Share, branch: Branch, scale: Sc
     has_nothing(well, share.inlets[at], branch.inlets[at])
   } by {
     no_minutes_in_branch(well, share.inlets[at], branch.inlets[at], scale)
+  }
+}
+
+proof fn dry_in_branch(well: Str, share: Share, branch: Branch, scale: Scale) {
+  require has_test(well, 0, branch)
+    and scale.basis is not :by_hours
+    and is_in_proportion(share, branch, scale.total, scale.basis, scale.whole)
+    and has_remainders(share, branch, scale)
+  claim has_nothing(well, share, branch)
+
+  prove every at in 0..branch.inlets.size {
+    has_nothing(well, share.inlets[at], branch.inlets[at])
+  } by {
+    dry_in_branch(well, share.inlets[at], branch.inlets[at], scale)
   }
 }

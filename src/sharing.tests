@@ -26,9 +26,16 @@ test "a shut well and an untested one get nothing beside a tested one" {
   expect shares(meter, 7) == "7(0 0 7)"
 }
 
-test "open wells with no estimate share by their hours" {
+test "with no estimate, the untested wells share by their hours, and a dry one gets nothing" {
   meter = junction("M", [well("A", 900, 0), well("B", none, 1440), well("C", 0, 720)])
-  expect shares(meter, 9) == "9(0 6 3)"
+  expect shares(meter, 9) == "9(0 9 0)"
+  expect shares(junction("N", [meter, well("D", none, 720)]), 9) == "9(6(0 6 0) 3)"
+}
+
+test "if every open well is dry, they share by their hours" {
+  shut = junction("J", [well("A", 900, 0), well("B", none, 0)])
+  meter = junction("M", [shut, well("C", 0, 1440), well("D", 0, 720)])
+  expect shares(meter, 9) == "9(0(0 0) 6 3)"
 }
 
 test "volume with no open well behind it is unallocated" {
@@ -73,6 +80,15 @@ test "a carry waits while its well is shut, and follows it to another meter" {
   expect next_day(junction("M", [a, well("B", 1, 0)]), 1, edit carries) == "1(1 0)"
   expect carries.of("B") == billion / 2
   expect next_day(junction("N", [c, b]), 1, edit carries) == "1(0 1)"
+}
+
+test "a dry well doesn't get a spare liter, though it's owed most" {
+  var carries = Carries.new()
+  expect next_day(junction("M", [well("A", 0, 1), well("B", 0, 1)]), 1, edit carries) == "1(1 0)"
+  meter =
+    junction("M", [well("B", 0, 1440), well("C", none, 1), well("D", none, 1), well("E", none, 1)])
+  expect next_day(meter, 1, edit carries) == "1(0 1 0 0)"
+  expect carries.of("B") == billion / 2
 }
 
 test "twelve wells that stay put keep their carries under two liters for 500 days" {
