@@ -1,20 +1,7 @@
 # Notes
 
 ## Open questions about the spec
-- **Can one meter feed another?** Two meters in a row seldom agree, so shares couldn't add up
-  exactly to both. For now a meter ends its network, and a line that pipes one onward is refused.
-- **What does an open well with no accepted test get beside a tested one?** For now nothing, if that
-  one tested above zero, even if it was open for just a minute.
-- **When does a test start to count?** For now, for the whole of the day on which it's accepted,
-  so a test of zero at 23:59 takes all of that day's oil from its well. It could instead count from
-  its minute, or from the next day. Days that have closed are never restated.
-- **Should a rerouted well be rounded once a day, or on each of its rows?** For now on each, and
-  each is ranked by the well's whole carry. So a well that's due exactly 3 liters a day, half through
-  each of two junctions, can get 2, 4, 2, 4 and so on. Rounding its day's sum too would keep that
-  within a liter, but would change past days' rows whenever a stream is run again.
-- **Should a refused line close the day before it?** For now it does if it parses and has a later
-  date, and doesn't if it can't be parsed. So a mistyped date can let out the rows of an unfinished
-  day. If it never did, a finished day's rows would wait for the next day's mistake to be mended.
+None.
 
 ## Rules that must always hold
 1. No liter is made or lost: at the meter and at every junction, the shares add up exactly.
@@ -30,16 +17,23 @@
 
 ## Other rules
 - Every day has 24 hours. There are no time zones or clock changes.
+- A meter can't feed another. It ends its network, and a line that pipes one onward is refused.
+- An untested well gets nothing beside an open well that tested above zero, even one that was open
+  for just a minute. A well with only rejected tests is untested, and its row says `test=none`.
+- A test counts for the whole of the day on which it's accepted, even at 23:59. Days that have closed
+  are never restated.
 - A total covers only its own date. A meter with no total on a day gets no rows for it, and its
   carries don't change.
 - A meter takes one total a day, and a closed day takes no more lines.
+- A refused line that parses and has a later date closes the day before it. One that can't be parsed,
+  is cut off or has a CR inside it closes no day.
 - A line is copied with LF in place of CR LF. Any more CRs just before that ending are copied too.
 - A byte-order mark at the start is dropped. With nothing after it, it's a line that was cut off.
 - Rows follow the order of the day's totals, and then the order in which wells and junctions were
   added. That order also settles a tie for a spare liter.
 - A junction is ranked for a spare liter by what's owed to the well that would receive it.
-- A well that reached a meter by several ways in a day has each row rounded by itself, so its day's
-  sum can be off by up to a liter for each row. Its carry takes up the difference.
+- A rerouted well is rounded on each of its rows, so its day's sum can be off by up to a liter for
+  each row. Its carry takes up the difference.
 - A row whose exact share is a whole number is never rounded, whatever its well is owed.
 - A carry stays with its well through shutdowns and reroutings, even to another meter. It's kept to
   a billionth of a liter, and a row shows it as it stands after that meter's total.

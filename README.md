@@ -82,6 +82,9 @@ that meter for at least a minute that day.
 3. If any well is open, all having tested at zero: by hours.
 4. Otherwise it's unallocated.
 
+So an untested well gets nothing beside an open well that tested above zero. Enter a new well's
+expected rate as an accepted test, until it has a real one.
+
 Each share is rounded up or down, and spare liters go to the wells that are owed most. Nothing is
 saved between runs, so to keep the carries, run the stream from its start.
 

@@ -106,6 +106,20 @@ test "a remainder is carried into the next day" with scenarios {
   })
 }
 
+test "a test counts for the whole of the day on which it's accepted" with scenarios {
+  setup = """
+    {field}2027-01-01 well B M
+    2027-01-01 test B 100 accepted
+    2027-01-01T23:59 test B 0 accepted
+
+    """
+  row_for_b = "2027-01-01 share B 0 via=M open=24:00 test=0 carry=+0.000\n"
+  with_tool(() => {
+    expect run_command("", input: "{setup}2027-01-01 total M 10\n")
+      == CommandResult { stdout: setup + row_for_a("2027-01-01", 10) + row_for_b }
+  })
+}
+
 test "--junctions puts each junction's subtotal above what's behind it" with scenarios {
   setup = """
     {field}2027-01-01 junction J M
