@@ -99,8 +99,13 @@ if there was a bad line too. A closed pipe, as with `| head`, ends the run quiet
 
 ## What's proved and what's tested
 
-The proofs begin at a line that has been parsed, and end where a total's shares are handed over to be
-printed.
+Proved, about a line as it's read:
+
+- One that's cut off, or that has a CR inside it, is refused, changes nothing and closes no day.
+  Splitting the input into lines is only tested.
+
+The other proofs begin at a line that has been parsed, and end where a total's shares are handed over
+to be printed.
 
 Proved, about the network and its hours:
 
@@ -138,16 +143,17 @@ Proved, about closing a day:
 
 Only tested:
 
-- Parsing, and which lines and days are refused, including a routing that would make a loop. The
-  proofs would still hold if a good line were refused.
+- Parsing, and which other lines and days are refused, including a routing that would make a loop.
+  The proofs would still hold if a good line were refused.
 - Which junctions each row is put behind, and how a rerouted well's minutes are split among its rows.
 - That every line of the input is read, that a day closes at the end of it and its rows come out at
   once, and that each total gets its own set of rows, in order.
-- The text of the rows, that a total's line is never copied, and that every other line is.
+- The text of the rows, that a total's line is never copied, and that every other good line is.
 
 The main test compares the printed rows with a minute-by-minute model on generated streams, down to
-who gets each spare liter. Other tests build up carries of three and five liters, and see repayment
-follow. No limit on a carry is proved, and nor is how soon it's repaid.
+who gets each spare liter. Other tests cut a feed off at every byte of a line, and put a CR at every
+place in one. Others build up carries of three and five liters, and see repayment follow. No limit on
+a carry is proved, and nor is how soon it's repaid.
 
 Overflow, indexes and the depth of the network are checked at run time. The proofs don't rule out a
 panic or a run that never ends.
