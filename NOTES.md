@@ -14,17 +14,22 @@ None.
 7. No part of a line that's cut off, or that has a CR inside it, ever affects a row.
 8. A well whose last accepted test is zero gets nothing from a meter, whatever it's owed, unless
    every well open to that meter that day also tested at zero.
+9. A day's rows plus its adjustments keep rules 1 to 4 and 8, by the record as late lines have
+   corrected it.
+10. A total that no correction affects is never adjusted, and no adjustment comes from a day that had
+    a bad line.
+11. No rounding is lost or counted twice in the carries, however often a day is corrected.
 
 ## Other rules
 - Every day has 24 hours. There are no time zones or clock changes.
 - A meter can't feed another. It ends its network, and a line that pipes one onward is refused.
 - An untested well gets nothing beside an open well that tested above zero, even one that was open
   for just a minute. A well with only rejected tests is untested, and its row says `test=none`.
-- A test counts for the whole of the day on which it's accepted, even at 23:59. Days that have closed
-  are never restated.
+- A test counts for the whole of the day on which it's accepted, even at 23:59. A day that has
+  closed is restated only by late lines, and only as adjustments.
 - A total covers only its own date. A meter with no total on a day gets no rows for it, and its
   carries don't change.
-- A meter takes one total a day, and a closed day takes no more lines.
+- A meter takes one total a day, and a closed day takes no more lines, except by way of `late`.
 - A refused line that parses and has a later date closes the day before it. One that can't be parsed,
   is cut off or has a CR inside it closes no day.
 - A line is copied with LF in place of CR LF. Any more CRs just before that ending are copied too.
@@ -45,3 +50,14 @@ None.
 - A routing that would make a loop is refused. So is a day with a total whose network is more than
   4,096 levels deep, counting the meter and the well.
 - A comment on a total's line goes with the total, and isn't copied.
+- A late line that's well formed but refused, as for its age or a missing `--late`, counts as one
+  that parses, so it closes the day before its own DATE.
+- A late test or total can be for any day on which its well or meter was added by midnight. A late
+  test's time has to be a real one, and is otherwise ignored, even if the well was added after it.
+- A late rejection strikes out late tests too. The well goes back to its last test that still
+  stands, however old, or to none.
+- A late line that puts a closed day's total behind more than 4,096 levels is refused as it comes.
+  The current day's depth is judged when it closes, and if it's refused there are no adjustments.
+- Late lines that cancel out within a day adjust nothing, and leave the carries alone.
+- A total that's divided again can move a spare liter between wells that the correction didn't touch,
+  since it's divided by today's carries. The carries can also change with no row to show for it.
