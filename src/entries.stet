@@ -26,6 +26,13 @@ pub type Event =
   | test(well: Str, liters_per_day: Liters, verdict: Verdict)
   | total(meter: Str, liters: Liters)
   | close
+  | late(then: time.Date, correction: Correction)
+
+// What a late line says about an earlier day.
+pub type Correction =
+  | change(change: Change, minute: Minute)
+  | test(well: Str, liters_per_day: Liters, verdict: Verdict)
+  | total(meter: Str, liters: Liters)
 
 pub data Entry { date: time.Date, minute: Minute?, event: Event }
 
@@ -44,6 +51,7 @@ table Keyword | operands: Str {
   test        | " WELL LITERS_PER_DAY accepted|rejected"
   total       | " METER LITERS"
   close       | ""
+  late        | " LINE, where LINE is a test, shut, open, route or total line with its own date"
 }
 
 // The line ends with an LF, and nothing but a CR or an LF comes after any CR in it.
@@ -70,12 +78,17 @@ pub fn line_text(bytes: [u8]) -> Str {
 // Returns none for a line that's blank or only a comment.
 pub fn parse(line: Str) -> Entry? {
   words = words_before_comment(line)
-  stamp = try words.first()
+  if words.is_empty() { return none }
+  parse_entry(words)
+}
+
+fn parse_entry(words: [Str]) -> Entry {
+  stamp = words[0]
   (day, clock) = stamp.cut('T')
   date = time.Date.read(day) else fail bad_line("'{stamp}' isn't a date such as 2027-01-31")
   minute: Minute? = if clock is some(text) { parse_clock(text) } else { none }
   event = parse_event(words[1..])
-  if minute is not none and event is :total(_, _) | :close {
+  if minute is not none and event is :total(_, _) | :close | :late(_, _) {
     fail bad_line("'{words[1]}' is for a whole day, so it takes no time")
   }
 
@@ -125,8 +138,19 @@ fn parse_event(words: [Str]) -> Event {
     ["test", well, rate, "rejected"] => :test(well, parse_liters(rate), :rejected)
     ["total", meter, liters] => :total(meter, parse_liters(liters))
     ["close"] => :close
+    ["late", _, "test" | "shut" | "open" | "route" | "total", ..] => parse_late(words[1..])
     else => fail bad_line("expected: DATE {known.name}{known.operands}")
   }
+}
+
+fn parse_late(words: [Str]) -> Event {
+  entry = parse_entry(words)
+  :late(entry.date, match entry.event {
+    :change(change) => :change(change, entry.minute else 0)
+    :test(well, rate, verdict) => :test(well, rate, verdict)
+    :total(meter, liters) => :total(meter, liters)
+    :close | :late(_, _) => panic("parse_event has checked the keyword")
+  })
 }
 
 // The output joins names with slashes.

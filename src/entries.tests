@@ -54,3 +54,47 @@ test "other mistakes are refused" {
   expect refusal("2027-01-05T06:00 close") == "'close' is for a whole day, so it takes no time"
   expect refusal("2027-01-05 well {each("a/b", "a\u{1b}b", "a\u{a0}b")} M").starts_with("the name")
 }
+
+fn correction_of(line: Str) -> Correction {
+  :late(then, correction) = event_of(line) else panic("it's a late line")
+  expect "{then}" == "2027-01-02"
+  correction
+}
+
+test "each kind of late line" {
+  expect correction_of("2027-01-05 late 2027-01-02T06:00 shut A") == :change(:shut("A"), 360)
+  expect correction_of("2027-01-05 late 2027-01-02 open A # note") == :change(:open("A"), 0)
+  expect correction_of("2027-01-05 late 2027-01-02 route A M") == :change(:route("A", "M"), 0)
+  expect correction_of("2027-01-05 late 2027-01-02T15:00 test A 7 rejected")
+    == :test("A", 7, :rejected)
+  expect correction_of("2027-01-05 late 2027-01-02 total M 9") == :total("M", 9)
+}
+
+test "a late line can't add a name, close a day or hold another" {
+  rest = each(
+    "",
+    "shut A",
+    "2027-01-02",
+    "# 2027-01-02 shut A",
+    "2027-01-02 meter M",
+    "2027-01-02 junction J M",
+    "2027-01-02 well A M",
+    "2027-01-02 close",
+    "2027-01-03 late 2027-01-02 shut A",
+  )
+  expect refusal("2027-01-05 late {rest}").starts_with("expected: DATE late LINE, where")
+}
+
+test "a late line takes no time, and what it holds is checked as usual" {
+  expect refusal("2027-01-05T06:00 late 2027-01-02 shut A")
+    == "'late' is for a whole day, so it takes no time"
+
+  line = each(
+    "2027-02-29 shut A",
+    "2027-01-02T24:00 test A 5 accepted",
+    "2027-01-02T06:00 total M 5",
+    "2027-01-02 total M -1",
+    "2027-01-02 route A",
+  )
+  expect refusal("2027-03-05 late {line}") == refusal(line) and refusal(line) != "accepted"
+}

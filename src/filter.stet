@@ -48,6 +48,7 @@ pub fn Filter.read_line<E>(edit self, bytes: [u8], print: fn(Str) fails E) {
         :change(_) => Network.apply returned _
         :test(_, _, _) => Network.record_test returned _
         :close => Filter.close_day returned _
+        :late(_, _) => false
         :total(name, liters) => @network.id_of(name) is some(meter)
           and @today is some(today)
           and today.totals.get(meter) == liters
@@ -121,6 +122,7 @@ pub fn Filter.read_line<E>(edit self, bytes: [u8], print: fn(Str) fails E) {
     :change(change) => @network.apply(change, today.clock)
     :test(well, rate, verdict) => @network.record_test(well, rate, verdict)
     :close => @close_day(print)
+    :late(_, _) => fail bad_line("a late line needs the option --late DAYS")
     :total(name, liters) => {
       meter = @network.find_meter(name)
       if today.totals.has(meter) {

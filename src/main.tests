@@ -512,3 +512,32 @@ test "a dry well gives way to an untested one only on a day when they share a me
     expect run_command("", input: input) == CommandResult { stdout: output }
   })
 }
+
+test "a late line is refused without --late" with scenarios {
+  input = """
+    2027-01-01 meter M
+    2027-01-01 well A M
+    2027-01-01 well B M
+    2027-01-01 test A 200 accepted
+    2027-01-01 test B 100 accepted
+    2027-01-01 total M 300
+    2027-01-02 total M 300
+    2027-01-02 late 2027-01-01 total M 600
+
+    """
+  output = """
+    2027-01-01 meter M
+    2027-01-01 well A M
+    2027-01-01 well B M
+    2027-01-01 test A 200 accepted
+    2027-01-01 test B 100 accepted
+    2027-01-01 share A 200 via=M open=24:00 test=200 carry=+0.000
+    2027-01-01 share B 100 via=M open=24:00 test=100 carry=+0.000
+
+    """
+  problem = "line 8: a late line needs the option --late DAYS"
+  with_tool(() => {
+    expect run_command("", input: input)
+      == CommandResult { exit_code: 1, stdout: output, stderr: "wellshare: {problem}\n" }
+  })
+}
