@@ -75,3 +75,15 @@ pub fn junction(name: Str, take inlets: List<Branch>) -> Branch {
 
   Branch { name, source: :junction, inlets, open_minutes, untested_minutes, estimate }
 }
+
+// The same tree without the ways on which no well was open.
+pub fn open_part(branch: Branch) -> Branch {
+  if branch.source is :well(_) { return branch }
+
+  var inlets = List<Branch>()
+  for inlet in branch.inlets {
+    if inlet.open_minutes > 0 { inlets.push(open_part(inlet)) }
+  }
+
+  junction(branch.name, inlets)
+}

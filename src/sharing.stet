@@ -43,24 +43,38 @@ pub fn Carries.settle(edit self, meter: Branch, total: Liters) -> Allocation {
   }
 
   allocation = allocate(meter, total, self)
-  @add_remainders(meter, allocation.share)
+  @add_remainders(meter, allocation.share, 1)
   allocation
 }
 
-fn Carries.add_remainders(edit self, branch: Branch, share: Share) {
+// Undoes what `settle` added when it gave this share.
+pub fn Carries.take_back(edit self, meter: Branch, share: Share) {
   claim every well: Text {
-    @of(well) == (old self).of(well) + remainders_of(well, branch, share)
+    @of(well) == (old self).of(well) - remainders_of(well, meter, share)
   }
 
-  if branch.source is :well(_) { @by_well.get_or_insert(branch.name, 0) += share.remainder }
+  @add_remainders(meter, share, -1)
+}
+
+type Sign = Int where it == 1 or it == -1
+
+fn Carries.add_remainders(edit self, branch: Branch, share: Share, sign: Sign) {
+  claim every well: Text {
+    @of(well) == (old self).of(well) + sign * remainders_of(well, branch, share)
+  }
+
+  if branch.source is :well(_) {
+    @by_well.get_or_insert(branch.name, 0) += sign * share.remainder
+  }
+
   spec before = self
   for at, inlet in branch.inlets {
     invariant at <= share.inlets.size
     invariant every well: Text {
-      @of(well) == before.of(well) + inlet_remainders_of(well, branch, share, at)
+      @of(well) == before.of(well) + sign * inlet_remainders_of(well, branch, share, at)
     }
 
-    @add_remainders(inlet, share.inlets[at])
+    @add_remainders(inlet, share.inlets[at], sign)
   }
 }
 
