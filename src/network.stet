@@ -237,6 +237,9 @@ pub fn Network.find_meter(self, name: Str) -> Id {
   @find_kind(name, :meter)
 }
 
+// Both names have to be in the network.
+pub fn Network.is_added_before(self, name: Str, other: Str) -> Bool { @ids[name] < @ids[other] }
+
 // Forgets the day's history. What's open and piped at midnight stays so.
 pub fn Network.start_next_day(edit self) {
   claim @clock == 0
