@@ -1,7 +1,9 @@
 // Follows the stream a line at a time. It holds each total back until its day closes, and copies
 // every other line through.
 import time
+import ./divisions { Division }
 import ./entries { Entry, Liters, Minute, bad_line }
+import ./history { Reach, History }
 import ./network { Id, Network }
 import ./rows
 import ./sharing { Carries }
@@ -13,14 +15,22 @@ data Day {
   is_closed: Bool = false,
 }
 
-pub type Filter { network: Network, carries: Carries, today: Day?, shows_junctions: Bool }
+pub type Filter {
+  network: Network,
+  carries: Carries,
+  today: Day?,
+  history: History?,  // Kept only if late lines are allowed.
+  shows_junctions: Bool,
+}
   claim @network.clock <= if @today is some(today) { today.clock } else { 0 }
   claim if @today is some(today) {
     every meter, _ in today.totals { @network.is_meter(meter) }
   }
 
-pub fn Filter.new(shows_junctions: Bool) -> Filter {
-  Filter { network: Network.new(), carries: Carries.new(), today: none, shows_junctions }
+// Late lines can go back `late` days, and are refused if that's none.
+pub fn Filter.new(shows_junctions: Bool, late: Reach? = none) -> Filter {
+  history = late.map(days => History.new(days))
+  Filter { network: Network.new(), carries: Carries.new(), today: none, history, shows_junctions }
 }
 
 // Takes a line with its ending. After a failure the day is incomplete, so the caller has to stop,
@@ -119,10 +129,19 @@ pub fn Filter.read_line<E>(edit self, bytes: [u8], print: fn(Str) fails E) {
   edit today = @today else panic("advance_to starts a day")
   today.advance_clock(entry)
   match entry.event {
-    :change(change) => @network.apply(change, today.clock)
-    :test(well, rate, verdict) => @network.record_test(well, rate, verdict)
+    :change(change) => {
+      @network.apply(change, today.clock)
+      if edit @history is some(history) { history.keep_change(change, today.date, today.clock) }
+    }
+    :test(well, rate, verdict) => {
+      @network.record_test(well, rate, verdict)
+      if verdict is :accepted and edit @history is some(history) { history.keep_test(well, rate) }
+    }
     :close => @close_day(print)
-    :late(_, _) => fail bad_line("a late line needs the option --late DAYS")
+    :late(then, correction) => {
+      edit history = @history else fail bad_line("a late line needs the option --late DAYS")
+      history.correct(today.date, then, correction, @network)
+    }
     :total(name, liters) => {
       meter = @network.find_meter(name)
       if today.totals.has(meter) {
@@ -163,7 +182,7 @@ spec fn are_latest(carries: Carries, at_start: Carries) -> Bool {
     or (last Carries.settle(settled, _, _) returned _ and identical(carries, settled))
 }
 
-// Prints the rows for the current day's totals, unless that's been done.
+// Prints the current day's adjustments and then the rows for its totals, unless that's been done.
 fn Filter.close_day<E>(edit self, print: fn(Str) fails E) {
   // A day that's refused has none of its rows written.
   claim if fails entries.BadLine(_) { rows.Writer.write never called }
@@ -209,11 +228,21 @@ fn Filter.close_day<E>(edit self, print: fn(Str) fails E) {
   today.is_closed = true
 
   // Tracing can fail, so it's all done before the first row is printed.
-  for (meter, total) in today.totals.map((id, total) => (@network.trace(id), total)) {
+  traced = today.totals.map((id, total) => (@network.trace(id), total))
+  if edit @history is some(history) {
+    history.settle(today.date, edit @carries, @shows_junctions, print)
+  }
+
+  for (meter, total) in take traced {
     allocation = @carries.settle(meter, total)
     writer = rows.Writer { date: today.date, carries: @carries, shows_junctions: @shows_junctions }
     writer.write(meter, allocation, print)
+    if edit @history is some(history) {
+      history.keep_total(Division { liters: total, tree: meter, allocation })
+    }
   }
+
+  if edit @history is some(history) { history.end_day(today.date) }
 }
 
 fn Filter.advance_to<E>(edit self, date: time.Date, print: fn(Str) fails E) {

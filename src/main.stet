@@ -1,4 +1,4 @@
-// wellshare [--junctions] [FILE]
+// wellshare [--junctions] [--late DAYS] [FILE]
 //
 // Copies a dated stream of oil field events to standard output, with each metered total replaced by
 // a row for each well.
@@ -7,6 +7,7 @@ import io
 import system
 import ./entries
 import ./filter { Filter }
+import ./history
 import ./rows
 
 // Shares each day's metered oil among the wells. Each line of input is one of these:
@@ -25,9 +26,10 @@ import ./rows
 data Options {
   file: cli.FileOrDash?,  // the stream to read, in place of standard input
   junctions: Bool,        // also print a subtotal row for each junction
+  late: history.Reach?,   // allow late lines for up to DAYS days back, from 1 to 9999
 }
 
-Options is cli.Cli { file as "FILE" }
+Options is cli.Cli { file as "FILE", late as "--late DAYS" }
 
 const byte_order_mark = "\u{feff}"
 
@@ -59,7 +61,8 @@ fn main() -> u8 {
   claim result == 2 or io.with_stdout never failed
 
   options = cli.read<Options>("wellshare") catch e { return cli.report(e) }
-  var stream = Filter.new(options.junctions), line_number = 0, refusal: entries.BadLine? = none
+  var stream = Filter.new(options.junctions, options.late)
+  var line_number = 0, refusal: entries.BadLine? = none
   io.with_stdout(add => {
     // A bad line is caught in here, so that it can't hide a failure to write the days before it.
     {

@@ -541,3 +541,82 @@ test "a late line is refused without --late" with scenarios {
       == CommandResult { exit_code: 1, stdout: output, stderr: "wellshare: {problem}\n" }
   })
 }
+
+test "a late total is divided again, and only its differences are printed" with scenarios {
+  input = """
+    2027-01-01 meter M
+    2027-01-01 well A M
+    2027-01-01 well B M
+    2027-01-01 test A 200 accepted
+    2027-01-01 test B 100 accepted
+    2027-01-01 total M 100
+    2027-01-02 total M 100
+    2027-01-03 late 2027-01-01 total M 110  # meter proved
+    2027-01-03 total M 100
+
+    """
+  output = """
+    2027-01-01 meter M
+    2027-01-01 well A M
+    2027-01-01 well B M
+    2027-01-01 test A 200 accepted
+    2027-01-01 test B 100 accepted
+    2027-01-01 share A 67 via=M open=24:00 test=200 carry=-0.333
+    2027-01-01 share B 33 via=M open=24:00 test=100 carry=+0.333
+    2027-01-02 share A 66 via=M open=24:00 test=200 carry=+0.333
+    2027-01-02 share B 34 via=M open=24:00 test=100 carry=-0.333
+    2027-01-03 late 2027-01-01 total M 110  # meter proved
+    2027-01-03 adjust 2027-01-01 share A +7 via=M now=74
+    2027-01-03 adjust 2027-01-01 share B +3 via=M now=36
+    2027-01-03 share A 67 via=M open=24:00 test=200 carry=-0.333
+    2027-01-03 share B 33 via=M open=24:00 test=100 carry=+0.333
+
+    """
+  with_tool(() => {
+    expect run_command("--late 2", input: input) == CommandResult { stdout: output }
+  })
+}
+
+test "a late line that's too old is refused, and its day adjusts nothing" with scenarios {
+  input = """
+    2027-01-01 meter M
+    2027-01-01 well A M
+    2027-01-01 well B M
+    2027-01-01 test A 200 accepted
+    2027-01-01 test B 100 accepted
+    2027-01-01 total M 300
+    2027-01-02 total M 300
+    2027-01-04 total M 300
+    2027-01-04 late 2027-01-02 total M 600
+    2027-01-04 late 2027-01-01 total M 600
+
+    """
+  output = """
+    2027-01-01 meter M
+    2027-01-01 well A M
+    2027-01-01 well B M
+    2027-01-01 test A 200 accepted
+    2027-01-01 test B 100 accepted
+    2027-01-01 share A 200 via=M open=24:00 test=200 carry=+0.000
+    2027-01-01 share B 100 via=M open=24:00 test=100 carry=+0.000
+    2027-01-02 share A 200 via=M open=24:00 test=200 carry=+0.000
+    2027-01-02 share B 100 via=M open=24:00 test=100 carry=+0.000
+    2027-01-04 late 2027-01-02 total M 600
+
+    """
+  problem = "line 10: 2027-01-01 is too long before 2027-01-04 for --late 2"
+  with_tool(() => {
+    expect run_command("--late 2", input: input)
+      == CommandResult { exit_code: 1, stdout: output, stderr: "wellshare: {problem}\n" }
+  })
+}
+
+test "--late takes from 1 to 9999 days" with scenarios {
+  with_tool(() => {
+    for days in ["1", "9999"] { expect run_command("--late {days} in") == run_command("in") }
+    for days in ["0", "10000", "-1", "1.5", "x", ""] {
+      result = run_command("in --late {days}")
+      expect result.exit_code == 2 and result.stdout == "" and result.stderr.contains("--late")
+    }
+  })
+}

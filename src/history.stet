@@ -1,0 +1,127 @@
+// The days that late lines can still reach.
+//
+// It keeps their lines and the network that came before them, and works out any day's network by
+// going through the lines again. A copy of the network for each day would take far more memory.
+import time
+import ./adjustments
+import ./divisions { Division, Total }
+import ./entries { BadLine, Change, Correction, Liters, Minute, bad_line, minutes_per_day }
+import ./network { Network }
+import ./records { Record }
+import ./rows
+import ./sharing { Carries }
+
+// How many days back a late line can go.
+pub type Reach = Int where 1 <= it <= 9999
+
+type PastDay { date: time.Date, record: Record }
+
+pub type History {
+  reach: Reach,
+  start: Network = Network.new(),  // As it was before the first of `past`.
+  past: List<PastDay> = [],        // Oldest first. A day with no lines is left out.
+  today: Record = Record.new(),
+  added: Map<Text, (time.Date, Minute)> = Map(),
+  corrected_from: time.Date? = none,  // The earliest day that today's late lines are about.
+}
+
+const last_minute = minutes_per_day - 1
+
+pub fn History.new(reach: Reach) -> History { History { reach } }
+
+// These three keep one of today's ordinary lines, which the network has already taken.
+pub fn History.keep_change(edit self, change: Change, date: time.Date, minute: Minute) {
+  if change is :add_meter(name) | :add_junction(name, _) | :add_well(name, _) {
+    @added[name] = (date, minute)
+  }
+
+  @today.add_change(change, minute)
+}
+
+pub fn History.keep_test(edit self, well: Str, rate: Liters) { @today.add_test(well, rate) }
+
+pub fn History.keep_total(edit self, take division: Division) {
+  meter = copy division.tree.name
+  @today.totals[meter] = Total { liters: division.liters, division }
+}
+
+// Takes a late line that came on `date`, when the network was as given.
+pub fn History.correct(
+  edit self,
+  date: time.Date,
+  then: time.Date,
+  correction: Correction,
+  network: Network,
+) {
+  if then >= date {
+    fail bad_line("a late line has to be for a day before {date}")
+  }
+
+  if days_between(then, date) > @reach {
+    fail bad_line("{then} is too long before {date} for --late {@reach}")
+  }
+
+  at = @past.partition_point(day => day.date < then)
+  if @past.get(at)?.date != then {
+    @past.insert(at, PastDay { date: then, record: Record.new() })
+  }
+
+  @corrected_from = min(then, @corrected_from else then)
+
+  match correction {
+    :change(_, _) | :test(_, _, _) => fail bad_line("only a total can be late")
+    :total(meter, liters) => {
+      _ = network.find_meter(meter)
+      @check_added(meter, then, last_minute)
+      @past[at].record.set_total(meter, liters)
+    }
+  }
+}
+
+fn days_between(first: time.Date, last: time.Date) -> Int { last.day_number() - first.day_number() }
+
+fn History.check_added(self, name: Str, date: time.Date, minute: Minute) {
+  (added_on, added_at) = @added[name]
+  if (added_on, added_at) > (date, minute) {
+    fail bad_line("'{name}' wasn't added until {added_on}T{rows.hours_and_minutes(added_at)}")
+  }
+}
+
+// Divides again each past total that today's late lines affect, and prints what changed.
+pub fn History.settle<E>(
+  edit self,
+  date: time.Date,
+  edit carries: Carries,
+  shows_junctions: Bool,
+  print: fn(Str) fails E,
+) {
+  first = @corrected_from.take() else return
+  var network = copy @start
+  for edit day in @past {
+    day.record.replay(edit network) catch bad { never_bad(bad) }
+    if day.date < first { continue }
+
+    writer = adjustments.Writer { date, then: day.date, network, shows_junctions }
+    for meter, edit total in day.record.totals {
+      tree = network.trace(network.find_meter(meter)) catch bad { never_bad(bad) }
+      if not total.is_affected(tree) { continue }
+      before = total.divide_again(tree, edit carries)
+      writer.write(before, total.division else panic("it's just been divided"), print)
+    }
+  }
+}
+
+// Makes today a past day, and forgets those that tomorrow's late lines couldn't reach.
+pub fn History.end_day(edit self, date: time.Date) {
+  @past.push(PastDay { date, record: replace(edit @today, Record.new()) })
+  expired = @past.partition_point(day => days_between(day.date, date) >= @reach)
+  for day in @past[..expired] {
+    day.record.replay(edit @start) catch bad { never_bad(bad) }
+  }
+
+  @past.remove_range(0, expired)
+}
+
+fn never_bad(bad: BadLine) -> never {
+  panic("each line was checked as it came, and yet {bad.reason}")
+}

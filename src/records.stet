@@ -1,0 +1,68 @@
+// One day's lines, kept so that late lines can correct them and the day can be gone through again.
+import ./divisions { Total }
+import ./entries { Change, Liters, Minute }
+import ./network { Network }
+
+// A Change that owns its names.
+type KeptChange =
+  | add_meter(name: Text)
+  | add_junction(name: Text, outlet: Text)
+  | add_well(name: Text, outlet: Text)
+  | route(name: Text, outlet: Text)
+  | shut(name: Text)
+  | open(name: Text)
+
+fn keep(change: Change) -> KeptChange {
+  match change {
+    :add_meter(name) => :add_meter(name)
+    :add_junction(name, outlet) => :add_junction(name, outlet)
+    :add_well(name, outlet) => :add_well(name, outlet)
+    :route(name, outlet) => :route(name, outlet)
+    :shut(name) => :shut(name)
+    :open(name) => :open(name)
+  }
+}
+
+fn KeptChange.borrowed(self) -> Change {
+  match self {
+    :add_meter(name) => :add_meter(name)
+    :add_junction(name, outlet) => :add_junction(name, outlet)
+    :add_well(name, outlet) => :add_well(name, outlet)
+    :route(name, outlet) => :route(name, outlet)
+    :shut(name) => :shut(name)
+    :open(name) => :open(name)
+  }
+}
+
+data TimedChange { minute: Minute, change: KeptChange }
+data AcceptedTest { well: Text, rate: Liters }
+
+pub type Record {
+  changes: List<TimedChange> = [],
+  tests: List<AcceptedTest> = [],
+  pub totals: Map<Text, Total> = Map(),  // By meter, in the order in which they're divided.
+}
+
+pub fn Record.new() -> Record { Record {} }
+
+// The change goes after all those at or before its minute.
+pub fn Record.add_change(edit self, change: Change, minute: Minute) {
+  at = @changes.partition_point(earlier => earlier.minute <= minute)
+  @changes.insert(at, TimedChange { minute, change: keep(change) })
+}
+
+pub fn Record.add_test(edit self, well: Str, rate: Liters) {
+  @tests.push(AcceptedTest { well, rate })
+}
+
+// Replaces the meter's total in its place, or else adds one after the others.
+pub fn Record.set_total(edit self, meter: Str, liters: Liters) {
+  @totals.get_or_insert(meter, Total { liters }).liters = liters
+}
+
+// Takes the network from the end of the day before to the end of this one.
+pub fn Record.replay(self, edit network: Network) {
+  network.start_next_day()
+  for timed in @changes { network.apply(timed.change.borrowed(), timed.minute) }
+  for test in @tests { network.record_test(test.well, test.rate, :accepted) }
+}
