@@ -226,6 +226,7 @@ fn Filter.close_day<E>(edit self, print: fn(Str) fails E) {
   if today.is_closed { return }
 
   today.is_closed = true
+  if @history is some(history) { history.update(edit @network) }
 
   // Tracing can fail, so it's all done before the first row is printed.
   traced = today.totals.map((id, total) => (@network.trace(id), total))

@@ -69,7 +69,16 @@ pub fn History.correct(
   @corrected_from = min(then, @corrected_from else then)
 
   match correction {
-    :change(_, _) | :test(_, _, _) => fail bad_line("only a total can be late")
+    :change(_, _) => fail bad_line("only a test or a total can be late")
+    :test(well, rate, verdict) => {
+      _ = network.find_well(well)
+      @check_added(well, then, last_minute)
+      if verdict is :accepted {
+        @past[at].record.add_test(well, rate)
+      } else if not @past[at].record.strike_tests(well, rate) {
+        fail bad_line("'{well}' has no accepted test of {rate} on {then} to strike out")
+      }
+    }
     :total(meter, liters) => {
       _ = network.find_meter(meter)
       @check_added(meter, then, last_minute)
@@ -85,6 +94,16 @@ fn History.check_added(self, name: Str, date: time.Date, minute: Minute) {
   if (added_on, added_at) > (date, minute) {
     fail bad_line("'{name}' wasn't added until {added_on}T{rows.hours_and_minutes(added_at)}")
   }
+}
+
+// Brings the network into line with today's late lines, if there were any.
+pub fn History.update(self, edit network: Network) {
+  if @corrected_from is none { return }
+
+  var corrected = copy @start
+  for day in @past { day.record.replay(edit corrected) }
+  @today.replay(edit corrected)
+  network.correct_to(corrected)
 }
 
 // Divides again each past total that today's late lines affect, and prints what changed.

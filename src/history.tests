@@ -71,3 +71,71 @@ test "only the days within reach are kept" {
     expect history.past.size == min(day, 3)
   }
 }
+
+// Two more lines put wells A and B behind M, where B tested at 10 a day.
+const pair: List<Text> = ["2027-01-01 route B M", "2027-01-01 test B 10 accepted"]
+
+fn adjusted_pair(lines: [Str], late: Reach = 7) -> List<Text> {
+  adjusted(pair.map(line => line[..]) + lines, late)
+}
+
+fn a_gets(liters: Int, was: Int, date: Str, then: Str) -> List<Text> {
+  (for_a, for_b) = if liters > was { ("+", "-") } else { ("-", "+") }
+  change = (liters - was).abs()
+  [
+    "{date} adjust {then} share A {for_a}{change} via=M now={liters}",
+    "{date} adjust {then} share B {for_b}{change} via=M now={10 - liters}",
+  ]
+}
+
+test "a late test goes after its day's others, whatever its time" {
+  expect adjusted_pair([
+    "2027-01-01T18:00 test A 10 accepted",
+    "2027-01-02 late 2027-01-01T20:00 test A 90 accepted",
+    "2027-01-02 late 2027-01-01T06:00 test A 40 accepted",
+  ]) == a_gets(8, was: 5, "2027-01-02", "2027-01-01")
+}
+
+test "a rejection strikes out every test of that date and rate, back to one that's out of reach" {
+  lines = [
+    "2027-01-01 test A 10 accepted",
+    "2027-01-05 test A 40 accepted",
+    "2027-01-05 test A 40 accepted",
+    "2027-01-05 total M 10",
+    "2027-01-06 late 2027-01-05 test A 40 accepted",
+    "2027-01-06 late 2027-01-05 test A 40 rejected",
+  ]
+  expect adjusted_pair(lines, late: 1) == a_gets(5, was: 8, "2027-01-06", "2027-01-05")
+}
+
+test "a well whose only test is struck out is untested again" {
+  expect adjusted_pair(["2027-01-02 late 2027-01-01 test B 10 rejected"])
+    == a_gets(5, was: 0, "2027-01-02", "2027-01-01")
+}
+
+test "a rejection needs a test of that well, date and rate that still stands" {
+  (then, well, rate) = each(
+    ("2027-01-02", "B", 10),
+    ("2027-01-01", "A", 10),
+    ("2027-01-01", "B", 11),
+    ("2027-01-01", "B", 12),
+    ("2027-01-01", "B", 13),
+  )
+  expect adjusted_pair([
+    "2027-01-01 test B 12 rejected",
+    "2027-01-01 test B 13 accepted",
+    "2027-01-03 late 2027-01-01 test B 13 rejected",
+    "2027-01-03 late {then} test {well} {rate} rejected",
+  ]) == ["'{well}' has no accepted test of {rate} on {then} to strike out"]
+}
+
+test "a late test needs a well that was there that day" {
+  expect adjusted(["2027-01-02 late 2027-01-01 test M 1 accepted"])
+    == ["'M' is a meter, not a well"]
+  expect adjusted(["2027-01-02 well C M", "2027-01-02 late 2027-01-01 test C 1 accepted"])
+    == ["'C' wasn't added until 2027-01-02T00:00"]
+  expect adjusted([
+    "2027-01-02T12:00 well C M",
+    "2027-01-03 late 2027-01-02T06:00 test C 1 accepted",
+  ]).is_empty()
+}

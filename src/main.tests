@@ -620,3 +620,49 @@ test "--late takes from 1 to 9999 days" with scenarios {
     }
   })
 }
+
+test "late tests correct their days, and hold until the well's next" with scenarios {
+  input = """
+    2027-01-01 meter M
+    2027-01-01 well A M
+    2027-01-01 well NEW M
+    2027-01-01 test A 1000 accepted
+    2027-01-01 total M 4000
+    2027-01-02 test A 9000 accepted
+    2027-01-02 total M 4000
+    2027-01-03 test A 1000 accepted
+    2027-01-03 test NEW 4000 accepted
+    2027-01-03 total M 5000
+    2027-01-04 late 2027-01-01T15:00 test NEW 3000 accepted
+    2027-01-04 late 2027-01-02 test A 9000 rejected
+    2027-01-04 total M 5000
+
+    """
+  output = """
+    2027-01-01 meter M
+    2027-01-01 well A M
+    2027-01-01 well NEW M
+    2027-01-01 test A 1000 accepted
+    2027-01-01 share A 4000 via=M open=24:00 test=1000 carry=+0.000
+    2027-01-01 share NEW 0 via=M open=24:00 test=none carry=+0.000
+    2027-01-02 test A 9000 accepted
+    2027-01-02 share A 4000 via=M open=24:00 test=9000 carry=+0.000
+    2027-01-02 share NEW 0 via=M open=24:00 test=none carry=+0.000
+    2027-01-03 test A 1000 accepted
+    2027-01-03 test NEW 4000 accepted
+    2027-01-03 share A 1000 via=M open=24:00 test=1000 carry=+0.000
+    2027-01-03 share NEW 4000 via=M open=24:00 test=4000 carry=+0.000
+    2027-01-04 late 2027-01-01T15:00 test NEW 3000 accepted
+    2027-01-04 late 2027-01-02 test A 9000 rejected
+    2027-01-04 adjust 2027-01-01 share A -3000 via=M now=1000
+    2027-01-04 adjust 2027-01-01 share NEW +3000 via=M now=3000
+    2027-01-04 adjust 2027-01-02 share A -3000 via=M now=1000
+    2027-01-04 adjust 2027-01-02 share NEW +3000 via=M now=3000
+    2027-01-04 share A 1000 via=M open=24:00 test=1000 carry=+0.000
+    2027-01-04 share NEW 4000 via=M open=24:00 test=4000 carry=+0.000
+
+    """
+  with_tool(() => {
+    expect run_command("--late 30", input: input) == CommandResult { stdout: output }
+  })
+}

@@ -237,6 +237,18 @@ pub fn Network.find_meter(self, name: Str) -> Id {
   @find_kind(name, :meter)
 }
 
+pub fn Network.find_well(self, name: Str) -> Id { @find_kind(name, :well) }
+
+// Takes on the tests, valves and pipes of the same network as late lines have corrected it.
+pub fn Network.correct_to(edit self, take corrected: Network) {
+  require corrected.nodes.size == @nodes.size
+  require every at, node in @nodes {
+    corrected.nodes[at].name == node.name and corrected.nodes[at].kind == node.kind
+  }
+
+  self = corrected
+}
+
 // Both names have to be in the network.
 pub fn Network.is_added_before(self, name: Str, other: Str) -> Bool { @ids[name] < @ids[other] }
 

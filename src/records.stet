@@ -55,6 +55,13 @@ pub fn Record.add_test(edit self, well: Str, rate: Liters) {
   @tests.push(AcceptedTest { well, rate })
 }
 
+// Strikes out all of the well's tests at this rate, and returns whether there were any.
+pub fn Record.strike_tests(edit self, well: Str, rate: Liters) -> Bool {
+  count = @tests.size
+  @tests.retain(test => test.rate != rate or test.well != well)
+  @tests.size < count
+}
+
 // Replaces the meter's total in its place, or else adds one after the others.
 pub fn Record.set_total(edit self, meter: Str, liters: Liters) {
   @totals.get_or_insert(meter, Total { liters }).liters = liters
