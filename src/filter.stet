@@ -16,7 +16,7 @@ data Day {
 }
 
 pub type Filter {
-  network: Network,
+  network: Network,  // Late tests, shutdowns and openings reach it by the time the day closes.
   carries: Carries,
   today: Day?,
   history: History?,  // Kept only if late lines are allowed.
@@ -140,7 +140,7 @@ pub fn Filter.read_line<E>(edit self, bytes: [u8], print: fn(Str) fails E) {
     :close => @close_day(print)
     :late(then, correction) => {
       edit history = @history else fail bad_line("a late line needs the option --late DAYS")
-      history.correct(today.date, then, correction, @network)
+      history.correct(today.date, then, correction, edit @network)
     }
     :total(name, liters) => {
       meter = @network.find_meter(name)

@@ -45,13 +45,14 @@ pub fn History.keep_total(edit self, take division: Division) {
   @today.totals[meter] = Total { liters: division.liters, division }
 }
 
-// Takes a late line that came on `date`, when the network was as given.
+// Takes a late line that came on `date`. Only a routing can make another line bad, so only that
+// has the days gone through again at once. The other kinds wait for the day to close.
 pub fn History.correct(
   edit self,
   date: time.Date,
   then: time.Date,
   correction: Correction,
-  network: Network,
+  edit network: Network,
 ) {
   if then >= date {
     fail bad_line("a late line has to be for a day before {date}")
@@ -69,7 +70,15 @@ pub fn History.correct(
   @corrected_from = min(then, @corrected_from else then)
 
   match correction {
-    :change(_, _) => fail bad_line("only a test or a total can be late")
+    :change(change, minute) => {
+      @past[at].record.add_change(change, minute)
+      if change is :shut(name) | :open(name) {
+        _ = network.find(name)
+        @check_added(name, then, minute)
+      } else {
+        @update(edit network)
+      }
+    }
     :test(well, rate, verdict) => {
       _ = network.find_well(well)
       @check_added(well, then, last_minute)
@@ -101,8 +110,11 @@ pub fn History.update(self, edit network: Network) {
   if @corrected_from is none { return }
 
   var corrected = copy @start
-  for day in @past { day.record.replay(edit corrected) }
-  @today.replay(edit corrected)
+  for day in @past {
+    day.record.replay(edit corrected) catch bad { fail bad_line("on {day.date}, {bad.reason}") }
+  }
+
+  @today.replay(edit corrected) catch bad { fail bad_line("today, {bad.reason}") }
   network.correct_to(corrected)
 }
 

@@ -139,3 +139,31 @@ test "a late test needs a well that was there that day" {
     "2027-01-03 late 2027-01-02T06:00 test C 1 accepted",
   ]).is_empty()
 }
+
+test "a late change goes after those of its own minute, and before later ones" {
+  lines = ["2027-01-01 test A 10 accepted", "2027-01-01T06:00 open B"]
+  expect adjusted_pair([lines[0], lines[1], "2027-01-02 late 2027-01-01T06:00 shut B"])
+    == a_gets(8, was: 5, "2027-01-02", "2027-01-01")
+  expect adjusted_pair([lines[0], lines[1], "2027-01-02 late 2027-01-01T05:59 shut B"]).is_empty()
+}
+
+test "a late change can't use a name before the minute when it's added" {
+  (line, problem) = each(
+    ("shut J", "'J' wasn't added until 2027-01-02T12:00"),
+    ("open J", "'J' wasn't added until 2027-01-02T12:00"),
+    ("route J M", "on 2027-01-02, there's no well, junction or meter named 'J'"),
+    ("route A J", "on 2027-01-02, there's no well, junction or meter named 'J'"),
+  )
+  added = "2027-01-02T12:00 junction J M"
+  expect adjusted([added, "2027-01-03 late 2027-01-02T11:59 {line}"]) == [problem]
+  expect adjusted([added, "2027-01-03 late 2027-01-02T12:00 {line}"]).is_empty()
+}
+
+test "a late routing is judged with today's lines, and later lines are judged with it" {
+  (j, k) = ("2027-01-01 junction J M", "2027-01-01 junction K M")
+  (today, late) = ("2027-01-02 route K J", "2027-01-02 late 2027-01-01 route J K")
+  undo = "2027-01-02 late 2027-01-01 route J M"
+  expect adjusted([j, k, today, late, undo]) == ["today, routing 'K' into 'J' would make a loop"]
+  expect adjusted([j, k, late, today]) == ["routing 'K' into 'J' would make a loop"]
+  expect adjusted([j, k, late, undo, today]).is_empty()
+}

@@ -666,3 +666,192 @@ test "late tests correct their days, and hold until the well's next" with scenar
     expect run_command("--late 30", input: input) == CommandResult { stdout: output }
   })
 }
+
+test "a late shutdown lasts until a later change undoes it" with scenarios {
+  input = """
+    2027-01-01 meter M
+    2027-01-01 well A M
+    2027-01-01 well B M
+    2027-01-01 test A 200 accepted
+    2027-01-01 test B 100 accepted
+    2027-01-01 total M 250
+    2027-01-02 total M 200
+    2027-01-03 total M 280
+    2027-01-04 total M 300
+    2027-01-05 late 2027-01-01T12:00 shut B
+    2027-01-05 late 2027-01-03T06:00 open B
+    2027-01-05 late 2027-01-04 total M 300
+    2027-01-05 close
+
+    """
+  output = """
+    2027-01-01 meter M
+    2027-01-01 well A M
+    2027-01-01 well B M
+    2027-01-01 test A 200 accepted
+    2027-01-01 test B 100 accepted
+    2027-01-01 share A 167 via=M open=24:00 test=200 carry=-0.333
+    2027-01-01 share B 83 via=M open=24:00 test=100 carry=+0.333
+    2027-01-02 share A 133 via=M open=24:00 test=200 carry=+0.000
+    2027-01-02 share B 67 via=M open=24:00 test=100 carry=+0.000
+    2027-01-03 share A 187 via=M open=24:00 test=200 carry=-0.333
+    2027-01-03 share B 93 via=M open=24:00 test=100 carry=+0.333
+    2027-01-04 share A 200 via=M open=24:00 test=200 carry=-0.333
+    2027-01-04 share B 100 via=M open=24:00 test=100 carry=+0.333
+    2027-01-05 late 2027-01-01T12:00 shut B
+    2027-01-05 late 2027-01-03T06:00 open B
+    2027-01-05 late 2027-01-04 total M 300
+    2027-01-05 adjust 2027-01-01 share A +33 via=M now=200
+    2027-01-05 adjust 2027-01-01 share B -33 via=M now=50
+    2027-01-05 adjust 2027-01-02 share A +67 via=M now=200
+    2027-01-05 adjust 2027-01-02 share B -67 via=M now=0
+    2027-01-05 adjust 2027-01-03 share A +17 via=M now=204
+    2027-01-05 adjust 2027-01-03 share B -17 via=M now=76
+    2027-01-05 close
+
+    """
+  with_tool(() => {
+    expect run_command("--late 30", input: input) == CommandResult { stdout: output }
+  })
+}
+
+test "a late routing moves a well's oil to another meter, into today" with scenarios {
+  input = """
+    2027-01-01 meter M
+    2027-01-01 meter N
+    2027-01-01 junction J M
+    2027-01-01 well A J
+    2027-01-01 well B J
+    2027-01-01 well C N
+    2027-01-01 test A 200 accepted
+    2027-01-01 test B 100 accepted
+    2027-01-01 test C 100 accepted
+    2027-01-01 total N 150
+    2027-01-01 total M 250
+    2027-01-02 total M 200
+    2027-01-02 total N 200
+    2027-01-03T06:00 shut A
+    2027-01-03 late 2027-01-01T12:00 route B N
+    2027-01-03 total M 50
+    2027-01-03 total N 200
+
+    """
+  output = """
+    2027-01-01 meter M
+    2027-01-01 meter N
+    2027-01-01 junction J M
+    2027-01-01 well A J
+    2027-01-01 well B J
+    2027-01-01 well C N
+    2027-01-01 test A 200 accepted
+    2027-01-01 test B 100 accepted
+    2027-01-01 test C 100 accepted
+    2027-01-01 share C 150 via=N open=24:00 test=100 carry=+0.000
+    2027-01-01 subtotal J 250 via=M
+    2027-01-01 share A 167 via=M/J open=24:00 test=200 carry=-0.333
+    2027-01-01 share B 83 via=M/J open=24:00 test=100 carry=+0.333
+    2027-01-02 subtotal J 200 via=M
+    2027-01-02 share A 133 via=M/J open=24:00 test=200 carry=+0.000
+    2027-01-02 share B 67 via=M/J open=24:00 test=100 carry=+0.000
+    2027-01-02 share C 200 via=N open=24:00 test=100 carry=+0.000
+    2027-01-03T06:00 shut A
+    2027-01-03 late 2027-01-01T12:00 route B N
+    2027-01-03 adjust 2027-01-01 share B +50 via=N now=50
+    2027-01-03 adjust 2027-01-01 share C -50 via=N now=100
+    2027-01-03 adjust 2027-01-01 share A +33 via=M/J now=200
+    2027-01-03 adjust 2027-01-01 share B -33 via=M/J now=50
+    2027-01-03 adjust 2027-01-02 share A +67 via=M/J now=200
+    2027-01-03 adjust 2027-01-02 share B -67 via=M/J now=0
+    2027-01-03 adjust 2027-01-02 share B +100 via=N now=100
+    2027-01-03 adjust 2027-01-02 share C -100 via=N now=100
+    2027-01-03 subtotal J 50 via=M
+    2027-01-03 share A 50 via=M/J open=06:00 test=200 carry=+0.000
+    2027-01-03 share B 100 via=N open=24:00 test=100 carry=+0.000
+    2027-01-03 share C 100 via=N open=24:00 test=100 carry=+0.000
+
+    """
+  with_tool(() => {
+    expect run_command("--junctions --late 7", input: input) == CommandResult { stdout: output }
+  })
+}
+
+test "a day with no lines can be corrected, and a day can be corrected again" with scenarios {
+  input = """
+    2027-01-01 meter M
+    2027-01-01 well A M
+    2027-01-01 well B M
+    2027-01-01 test A 200 accepted
+    2027-01-01 test B 100 accepted
+    2027-01-01 total M 300
+    2027-01-03 late 2027-01-02 total M 90
+    2027-01-03 late 2027-01-01 shut M
+    2027-01-03 late 2027-01-02 open M
+    2027-01-03 total M 300
+    2027-01-04 late 2027-01-01T18:00 open M
+    2027-01-04 late 2027-01-02 total M 60
+
+    """
+  output = """
+    2027-01-01 meter M
+    2027-01-01 well A M
+    2027-01-01 well B M
+    2027-01-01 test A 200 accepted
+    2027-01-01 test B 100 accepted
+    2027-01-01 share A 200 via=M open=24:00 test=200 carry=+0.000
+    2027-01-01 share B 100 via=M open=24:00 test=100 carry=+0.000
+    2027-01-03 late 2027-01-02 total M 90
+    2027-01-03 late 2027-01-01 shut M
+    2027-01-03 late 2027-01-02 open M
+    2027-01-03 adjust 2027-01-01 share A -200 via=M now=0
+    2027-01-03 adjust 2027-01-01 share B -100 via=M now=0
+    2027-01-03 adjust 2027-01-01 unallocated M +300 now=300
+    2027-01-03 adjust 2027-01-02 share A +60 via=M now=60
+    2027-01-03 adjust 2027-01-02 share B +30 via=M now=30
+    2027-01-03 share A 200 via=M open=24:00 test=200 carry=+0.000
+    2027-01-03 share B 100 via=M open=24:00 test=100 carry=+0.000
+    2027-01-04 late 2027-01-01T18:00 open M
+    2027-01-04 late 2027-01-02 total M 60
+    2027-01-04 adjust 2027-01-01 share A +200 via=M now=200
+    2027-01-04 adjust 2027-01-01 share B +100 via=M now=100
+    2027-01-04 adjust 2027-01-01 unallocated M -300 now=0
+    2027-01-04 adjust 2027-01-02 share A -20 via=M now=40
+    2027-01-04 adjust 2027-01-02 share B -10 via=M now=20
+
+    """
+  with_tool(() => {
+    expect run_command("--late 7", input: input) == CommandResult { stdout: output }
+  })
+}
+
+test "a late routing that would make a loop on a later day is refused" with scenarios {
+  input = """
+    2027-01-01 meter M
+    2027-01-01 junction J M
+    2027-01-01 junction K M
+    2027-01-01 well A J
+    2027-01-01 total M 100
+    2027-01-02 route K J
+    2027-01-03 route K M
+    2027-01-03 total M 100
+    2027-01-04 total M 100
+    2027-01-04 late 2027-01-01T12:00 route J K
+    2027-01-04 close
+
+    """
+  output = """
+    2027-01-01 meter M
+    2027-01-01 junction J M
+    2027-01-01 junction K M
+    2027-01-01 well A J
+    2027-01-01 share A 100 via=M/J open=24:00 test=none carry=+0.000
+    2027-01-02 route K J
+    2027-01-03 route K M
+    2027-01-03 share A 100 via=M/J open=24:00 test=none carry=+0.000
+
+    """
+  problem = "line 10: on 2027-01-02, routing 'K' into 'J' would make a loop"
+  with_tool(() => {
+    expect run_command("--late 7", input: input)
+      == CommandResult { exit_code: 1, stdout: output, stderr: "wellshare: {problem}\n" }
+  })
+}

@@ -391,7 +391,7 @@ fn Network.trace_from(self, id: Id, piped: Minutes, clear: Minutes) -> Branch {
   branches.junction(node.name, inlets)
 }
 
-fn Network.find(self, name: Str) -> Id {
+pub fn Network.find(self, name: Str) -> Id {
   @ids.get(name) else fail bad_line("there's no well, junction or meter named '{name}'")
 }
 
