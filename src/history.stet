@@ -77,6 +77,7 @@ pub fn History.correct(
         @check_added(name, then, minute)
       } else {
         @update(edit network)
+        if network.could_be_too_deep() { @check_depths(then, date) }
       }
     }
     :test(well, rate, verdict) => {
@@ -92,6 +93,7 @@ pub fn History.correct(
       _ = network.find_meter(meter)
       @check_added(meter, then, last_minute)
       @past[at].record.set_total(meter, liters)
+      if network.could_be_too_deep() { @check_depths(then, then) }
     }
   }
 }
@@ -105,13 +107,29 @@ fn History.check_added(self, name: Str, date: time.Date, minute: Minute) {
   }
 }
 
+// Fails if a past day from `first` to `last` has a total whose network is too deep to trace.
+fn History.check_depths(self, first: time.Date, last: time.Date) {
+  var network = copy @start
+  for day in @past {
+    if day.date > last { break }
+    day.record.replay(edit network)
+    if day.date < first { continue }
+
+    for meter, _ in day.record.totals {
+      _ = network.trace(network.find_meter(meter)) catch bad { fail day.refusal(bad) }
+    }
+  }
+}
+
+fn PastDay.refusal(self, bad: BadLine) -> BadLine { bad_line("on {@date}, {bad.reason}") }
+
 // Brings the network into line with today's late lines, if there were any.
 pub fn History.update(self, edit network: Network) {
   if @corrected_from is none { return }
 
   var corrected = copy @start
   for day in @past {
-    day.record.replay(edit corrected) catch bad { fail bad_line("on {day.date}, {bad.reason}") }
+    day.record.replay(edit corrected) catch bad { fail day.refusal(bad) }
   }
 
   @today.replay(edit corrected) catch bad { fail bad_line("today, {bad.reason}") }

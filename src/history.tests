@@ -167,3 +167,39 @@ test "a late routing is judged with today's lines, and later lines are judged wi
   expect adjusted([j, k, late, today]) == ["routing 'K' into 'J' would make a loop"]
   expect adjusted([j, k, late, undo, today]).is_empty()
 }
+
+// A line of junctions from J1 to J{count} is put behind N, and then `lines` follow.
+fn adjusted_chain(count: Int, lines: [Str]) -> List<Text> {
+  chain = List.filled_by(count, n => {
+    "2027-01-01 junction J{n + 1} {if n == 0 { "N" } else { "J{n}" }}"
+  })
+
+  adjusted(chain.map(line => line[..]) + lines)
+}
+
+const too_deep = "the network behind 'N' is more than 4096 levels deep"
+
+test "a late routing or total that makes a past day too deep is refused as it comes" {
+  (route, total) = ("late 2027-01-01T12:00 route B J4095", "late 2027-01-02 total N 1")
+  undo = "2027-01-03 late 2027-01-01T12:00 route B N"
+  (first, second) = each((route, total), (total, route))
+  expect adjusted_chain(4095, ["2027-01-03 {first}", "2027-01-03 {second}", undo])
+    == ["on 2027-01-02, {too_deep}"]
+}
+
+test "a day of the greatest depth can be adjusted" {
+  lines = ["2027-01-01 total N 1", "2027-01-02 late 2027-01-01 route B J4094"]
+  path = List.filled_by(4094, n => "J{n + 1}").join("/")
+  expect adjusted_chain(4094, lines) == [
+    "2027-01-02 adjust 2027-01-01 share B -1 via=N now=0",
+    "2027-01-02 adjust 2027-01-01 share B +1 via=N/{path} now=1",
+  ]
+}
+
+test "a day that's refused as it closes prints no adjustments" {
+  expect adjusted_chain(4095, [
+    "2027-01-02 total N 1",
+    "2027-01-02 late 2027-01-01 total M 11",
+    "2027-01-02 late 2027-01-01 route B J4095",
+  ]) == [too_deep]
+}

@@ -348,6 +348,12 @@ pub fn Network.trace(self, meter: Id) -> Branch {
   }
 }
 
+// Only if there are junctions enough to fill the levels between a meter and a well can `trace`
+// fail.
+pub fn Network.could_be_too_deep(self) -> Bool {
+  @nodes.count(node => node.kind is :junction) + 2 > max_levels
+}
+
 // `piped` is when the node led to the meter by the way that we came, and `clear` is the part of
 // that when nothing on the way was shut.
 fn Network.trace_from(self, id: Id, piped: Minutes, clear: Minutes) -> Branch {
