@@ -23,6 +23,39 @@ type Step =
   | total(Meter, Volume)
   | end_day(Volume, Volume?)
   | end_day_without_close(days_later: Days)
+  | late(days_ago: DaysAgo, Hours, PartOfHour, LateStep)
+
+// The runs allow late lines for three days back, if at all.
+const reach = 3
+
+type DaysAgo = Int where 0 <= it <= reach + 1
+
+type LateStep =
+  | shut(Valve)
+  | open(Valve)
+  | route(Source, Outlet)
+  | test(Well, Volume, is_accepted: Bool)
+  | total(Meter, Volume)
+
+// A line of the record. Rejected tests aren't in it.
+data Line { day: Int, minute: Int, fact: Fact }
+
+type Fact =
+  | add(name: Text, outlet: Text?)
+  | route(name: Text, outlet: Text)
+  | shut(name: Text)
+  | open(name: Text)
+  | test(well: Text, rate: Int)
+  | total(meter: Text, liters: Int)
+
+// A total as it was last divided.
+data Booking {
+  liters: Int = -1,
+  open_ways: Map<Text, (Int, Int?)> = Map(),  // The minutes and the test on each.
+  figures: Map<Text, Int> = Map(),            // By way. The meter's own is what's unallocated.
+  owed: Map<Text, F64> = Map(),               // What it added to the model's two maps.
+  billionths_owed: Map<Text, Int> = Map(),
+}
 
 fn Outlet.label(self) -> Str {
   match self {
@@ -57,6 +90,54 @@ type Model {
   junction_ways: Set<Text> = Set(),
   owed: Map<Text, F64> = Map(),             // Each well's exact shares so far, less its rows.
   billionths_owed: Map<Text, Int> = Map(),  // The same, as finely as it's kept, to settle ties.
+  takes_late: Bool = false,
+  record: List<Line> = [],  // From the first day on, as late lines have left it.
+  bookings: Map<(Int, Text), Booking> = Map(),
+}
+
+// Returns false if the line would be bad.
+fn Model.follow(edit self, fact: Fact) -> Bool {
+  match fact {
+    :add(name, outlet) => {
+      @added.push(name)
+      if outlet is some(target) { @outlets[name] = target }
+    }
+    :route(name, outlet) => {
+      if not @added.has(name) or not @added.has(outlet) or @way_to(outlet).has(name) {
+        return false
+      }
+
+      @outlets[name] = outlet
+    }
+    :shut(name) if @added.has(name) => @shut.add(name)
+    :open(name) if @added.has(name) => @shut.retain(other => other != name)
+    :test(well, rate) if @added.has(well) => @rates[well] = rate
+    :total(meter, liters) if @added.has(meter) and not @totals.has(meter) => @totals[meter] = liters
+    else => return false
+  }
+
+  true
+}
+
+// Follows one of today's lines and puts it in the record, unless it's bad.
+fn Model.note(edit self, fact: Fact) -> Bool {
+  if not @follow(fact) { return false }
+  @record.push(Line { day: @day, minute: @minute, fact })
+  true
+}
+
+// The model at a time, worked out from a record alone. It's none if that has a bad line by then.
+fn model_at(record: [Line], day: Int, minute: Int) -> Model? {
+  var model = Model { day }
+  for line in record {
+    if line.day > day { break }
+    if line.day == day { model.run_until(line.minute) }
+    if not model.follow(line.fact) { return none }
+    if line.day < day { model.totals = Map() }
+  }
+
+  model.run_until(minute)
+  model
 }
 
 // The names from the meter up to this one.
@@ -143,13 +224,43 @@ fn Row.way(self) -> Text {
   if @details.get("via") is some(via) { "{via}/{@name}" } else { @name }
 }
 
+fn Model.in_row_order(self, ways: [Text]) -> List<Text> {
+  ways.sorted_by(way => way.split('/').map(name => @added.find(name) else panic("not added")))
+}
+
+fn Model.ways_to(self, meter: Str) -> List<Text> {
+  ways = @minutes_open.keys() + @junction_ways.keys()
+  @in_row_order(ways.filter(way => is_behind(way, meter)))
+}
+
+fn Model.open_ways(self, meter: Str) -> Map<Text, (Int, Int?)> {
+  open = @minutes_open.keys().filter(way => is_behind(way, meter) and @minutes_open[way] > 0)
+  Map.of(open, way => (way, (@minutes_open[way], @rates.get(last_name(way)))))
+}
+
 fn Model.check_total(edit self, meter: Str, total: Int, all_rows: [Row]) {
   found = all_rows.filter(row => is_behind(row.way(), meter))
-  wells = found.filter(row => row.kind == "share")
-  ways = (@minutes_open.keys() + @junction_ways.keys()).filter(way => is_behind(way, meter))
-  expect found.filter(row => row.kind != "unallocated").map(row => row.way())
-    == ways.sorted_by(way => way.split('/').map(name => @added.find(name) else panic("not added")))
+  expect found.filter(row => row.kind != "unallocated").map(row => row.way()) == @ways_to(meter)
 
+  booking = @check_figures(meter, total, found)
+  @bookings[(@day, "{meter}")] = booking
+  for row in found.filter(row => row.kind == "share") {
+    expect row.details["open"] == clock(@minutes_open[row.way()])
+    expect row.details["test"] == if @rates.get(row.name) is some(rate) { "{rate}" } else { "none" }
+    expect row.details["carry"].to_float() is some(carry)
+      and (carry - @owed[row.name]).abs() < 0.000501
+  }
+}
+
+// Checks one total's liters against the rules for shares, and carries their remainders.
+fn Model.check_figures(edit self, meter: Str, total: Int, found: [Row]) -> Booking {
+  var booking = Booking {
+    liters: total,
+    open_ways: @open_ways(meter),
+    figures: Map.of(found, row => (row.way(), row.liters)),
+  }
+
+  wells = found.filter(row => row.kind == "share")
   rule = @rule_for(meter)
   any_open = rule is not :unallocated
   unallocated = found.filter(row => row.kind == "unallocated").map(row => row.liters)
@@ -163,23 +274,36 @@ fn Model.check_total(edit self, meter: Str, total: Int, all_rows: [Row]) {
     exact = if any_open { F64(total * @weight(way, rule)) / F64(whole) } else { 0.0 }
     expect exact.floor() <= F64(row.liters) <= exact.ceil()
     if row.kind == "share" {
-      @owed.get_or_insert(row.name, 0.0) += exact - F64(row.liters)
+      booking.owed.get_or_insert(row.name, 0.0) += exact - F64(row.liters)
     }
   }
 
-  if any_open { @check_spare_liters(found, total, rule, whole) }
-  for row in wells {
-    expect row.details["open"] == clock(@minutes_open[row.way()])
-    expect row.details["test"] == if @rates.get(row.name) is some(rate) { "{rate}" } else { "none" }
-    expect row.details["carry"].to_float() is some(carry)
-      and (carry - @owed[row.name]).abs() < 0.000501
+  if any_open {
+    booking.billionths_owed = @check_spare_liters(found, total, rule, whole)
+  }
+
+  @carry(booking, 1)
+  booking
+}
+
+fn Model.carry(edit self, booking: Booking, times: Int) {
+  for well, liters in booking.owed { @owed.get_or_insert(well, 0.0) += F64(times) * liters }
+  for well, part in booking.billionths_owed {
+    @billionths_owed.get_or_insert(well, 0) += times * part
   }
 }
 
 // A liter could move from one well's row to another's if all that it would leave was rounded up,
 // and all that it would enter was rounded down. Then the well that has it must have been owed more,
-// or as much and come first. Only one way of rounding a total passes this.
-fn Model.check_spare_liters(edit self, found: [Row], total: Int, rule: Rule, whole: Int) {
+// or as much and come first. Only one way of rounding a total passes this. Returns what that leaves
+// each well owed.
+fn Model.check_spare_liters(
+  self,
+  found: [Row],
+  total: Int,
+  rule: Rule,
+  whole: Int,
+) -> Map<Text, Int> {
   dues = Map.of(found, row => (row.way(), total * @weight(row.way(), rule)))
   shortfalls = Map.of(found, row => (row.way(), dues[row.way()] - row.liters * whole))
   wells = found.filter(row => row.kind == "share").map(row => row.way())
@@ -201,10 +325,74 @@ fn Model.check_spare_liters(edit self, found: [Row], total: Int, rule: Rule, who
     }
   }
 
+  var left = Map<Text, Int>()
   for way in wells {
-    @billionths_owed.get_or_insert(last_name(way), 0) += (shortfalls[way]
-      * 1_000_000_000).floor_div(whole)
+    left.get_or_insert(last_name(way), 0) += (shortfalls[way] * 1_000_000_000).floor_div(whole)
   }
+
+  left
+}
+
+// Goes through the totals of the last five days, which is further than any late line can reach.
+// Each row is given as it follows the word "adjust".
+fn Model.check_adjustments(edit self, printed: [Text]) {
+  var rest = printed
+  for day in max(@day - reach - 2, 0)..@day {
+    var past = model_at(@record, day, 24 * 60) else panic("the record has no bad line")
+    for meter, total in copy past.totals {
+      last = @bookings.get((day, meter)) else Booking {}
+      if last.liters == total and last.open_ways == past.open_ways(meter) { continue }
+
+      count = rest.find_where(text => {
+        not text.starts_with(past.date()) or not is_behind(read_row(text).way(), meter)
+      }) else rest.size
+
+      figures = past.adjusted_figures(meter, last, rest[..count])
+      rest = rest[count..]
+
+      @carry(last, -1)
+      past.billionths_owed = @billionths_owed
+      booking = past.check_figures(meter, total, figures)
+      @carry(booking, 1)
+      @bookings[(day, meter)] = booking
+    }
+  }
+
+  expect rest.is_empty()
+}
+
+// The rows that this day would have if its adjustments were added to them.
+fn Model.adjusted_figures(self, meter: Str, last: Booking, printed: [Text]) -> List<Row> {
+  var figures = copy last.figures
+  changes = printed.map(text => read_row(text))
+  for at, row in changes {
+    expect row.kind == kind_of(row.name) and row.liters != 0
+    expect printed[at].contains(" +") == (row.liters > 0)
+    figures.get_or_insert(row.way(), 0) += row.liters
+    expect row.details["now"] == "{figures[row.way()]}"
+  }
+
+  ways = changes.map(row => row.way())
+  expect Set.of(ways).size == ways.size
+  expect ways == @in_row_order(ways.filter(way => way != meter)) + ways.filter(way => way == meter)
+
+  standing = @ways_to(meter) + if @open_ways(meter).is_empty() { ["{meter}"] } else { [] }
+  expect figures.all((way, liters) => liters == 0 or standing.has(way))
+  standing.map(way => {
+    var details = Map<Text, Text>()
+    if way.cut_last('/') is (via, some(_)) { details["via"] = via }
+    Row {
+      kind: kind_of(last_name(way)),
+      name: last_name(way),
+      liters: figures.get(way) else 0,
+      details,
+    }
+  })
+}
+
+fn kind_of(name: Str) -> Str {
+  if Meter.from_name(name) is not none { return "unallocated" }
+  if Well.from_name(name) is none { "subtotal" } else { "share" }
 }
 
 // Passes a line to the program, and returns what it prints.
@@ -222,9 +410,8 @@ fn Filter.expect_refused(edit self, line: Str) {
 }
 
 fn Model.add(edit self, name: Str, outlet: Str?, edit filter: Filter) {
-  @added.push(name)
+  expect @note(:add(name, outlet))
   target = outlet else return filter.expect_copied("{@now()} meter {name}")
-  @outlets[name] = target
   kind = if Well.from_name(name) is none { "junction" } else { "well" }
   filter.expect_copied("{@now()} {kind} {name} {target}")
 }
@@ -238,16 +425,76 @@ fn Model.pipe(edit self, name: Str, outlet: Outlet, edit filter: Filter) {
   if not @added.has(name) { return @add(name, target, edit filter) }
 
   line = "{@now()} route {name} {target}"
-  if @way_to(target).has(name) { return filter.expect_refused(line) }
-  @outlets[name] = target
+  if not @note(:route(name, target)) { return filter.expect_refused(line) }
   filter.expect_copied(line)
 }
 
 fn Model.give_total(edit self, meter: Str, total: Int, edit filter: Filter) {
   line = "{@date()} total {meter} {total}"
-  if @totals.has(meter) or not @added.has(meter) { return filter.expect_refused(line) }
-  @totals[meter] = total
+  if not @note(:total(meter, total)) { return filter.expect_refused(line) }
   expect filter.feed(line).is_empty()
+}
+
+// The record with a late line put in it, or none if it has nothing to strike out.
+fn corrected(take record: List<Line>, day: Int, minute: Int, step: LateStep) -> List<Line>? {
+  (place, fact): (Int, Fact) = match step {
+    :shut(valve) => (minute, :shut(valve.label()))
+    :open(valve) => (minute, :open(valve.label()))
+    :route(source, outlet) => (minute, :route(source.label(), outlet.label()))
+    :test(well, rate, _) => (24 * 60, :test(well.name, rate))
+    :total(meter, liters) => (24 * 60, :total(meter.name, liters))
+  }
+
+  if step is :test(_, _, false) {
+    kept = record.filter(line => line.day != day or line.fact != fact)
+    return if kept.size < record.size { kept } else { none }
+  }
+
+  for edit line in record {
+    if line.day == day
+        and line.fact is :total(had, _)
+        and fact is :total(meter, _)
+        and had == meter {
+      line.fact = fact
+      return record
+    }
+  }
+
+  at = record.count(line => (line.day, line.minute) <= (day, place))
+  record.insert(at, Line { day, minute: place, fact })
+  record
+}
+
+fn Model.give_late(edit self, days_ago: Int, minute: Int, step: LateStep, edit filter: Filter) {
+  then = Model { day: @day - days_ago, minute }
+  line = "{@date()} late " + match step {
+    :shut(valve) => "{then.now()} shut {valve.label()}"
+    :open(valve) => "{then.now()} open {valve.label()}"
+    :route(source, outlet) => "{then.now()} route {source.label()} {outlet.label()}"
+    :test(well, rate, true) => "{then.now()} test {well.name} {rate} accepted"
+    :test(well, rate, false) => "{then.now()} test {well.name} {rate} rejected"
+    :total(meter, liters) => "{then.date()} total {meter.name} {liters}"
+  }
+
+  if @takes_late
+      and 1 <= days_ago <= reach
+      and corrected(@record, then.day, minute, step) is some(record)
+      and model_at(record, @day, @minute) is some(now) {
+    self = Model {
+      ..now,
+      owed: @owed,
+      billionths_owed: @billionths_owed,
+      takes_late: true,
+      record,
+      bookings: @bookings,
+    }
+
+    return filter.expect_copied(line)
+  }
+
+  // A refusal ends a real run, so it's tried on a copy.
+  var ended = copy filter
+  ended.expect_refused(line)
 }
 
 // Ends the day with `line`, which has to come out after the day's rows.
@@ -255,7 +502,10 @@ fn Model.end_day(edit self, line: Str, days_later: Int, edit filter: Filter) {
   @run_until(24 * 60)
   var printed = filter.feed(line)
   expect printed.pop() == line and printed.all(text => text.starts_with(@date()))
-  found = printed.map(text => read_row(text))
+  adjustments =
+    printed.filter_map(text => text.strip_prefix("{@date()} adjust ").map(row => "{row}"))
+  if @takes_late { @check_adjustments(adjustments) }
+  found = printed[if @takes_late { adjustments.size } else { 0 }..].map(text => read_row(text))
   var meters = found.map(row => "{row.way().cut('/').0}")
   meters.dedup()
   expect meters == @totals.keys()
@@ -274,8 +524,8 @@ fn Model.take_step(edit self, step: Step, edit filter: Filter) {
     :shut(valve) | :open(valve) => {
       name = valve.label()
       line = "{@now()} {if step is :shut(_) { "shut" } else { "open" }} {name}"
-      if not @added.has(name) { return filter.expect_refused(line) }
-      if step is :shut(_) { @shut.add(name) } else { @shut.retain(other => other != name) }
+      fact: Fact = if step is :shut(_) { :shut(name) } else { :open(name) }
+      if not @note(fact) { return filter.expect_refused(line) }
       filter.expect_copied(line)
     }
     :pipe(source, outlet) => @pipe(source.label(), outlet, edit filter)
@@ -283,7 +533,7 @@ fn Model.take_step(edit self, step: Step, edit filter: Filter) {
       verdict = if is_accepted { "accepted" } else { "rejected" }
       line = "{@now()} test {well.name} {rate} {verdict}"
       if not @added.has(well.name) { return filter.expect_refused(line) }
-      if is_accepted { @rates[well.name] = rate }
+      if is_accepted { expect @note(:test(well.name, rate)) }
       filter.expect_copied(line)
     }
     :total(meter, liters) => @give_total(meter.name, liters, edit filter)
@@ -296,11 +546,15 @@ fn Model.take_step(edit self, step: Step, edit filter: Filter) {
       later = Model { day: @day + days_later }
       @end_day("{later.date()} test a 1 rejected", days_later, edit filter)
     }
+    :late(days_ago, hours, minutes, late) => {
+      @give_late(days_ago, hours % 24 * 60 + minutes, late, edit filter)
+    }
   }
 }
 
-fn check_against_model(steps: [Step]) {
-  var filter = Filter.new(shows_junctions: true), model = Model {}
+fn check_against_model(steps: [Step], takes_late: Bool = false) {
+  var filter = Filter.new(shows_junctions: true, late: if takes_late { reach } else { none })
+  var model = Model { takes_late }
   for meter in ["m", "n"] { model.add(meter, none, edit filter) }
   for (name, outlet) in [
     ("j", "m"),
@@ -320,7 +574,9 @@ fn check_against_model(steps: [Step]) {
   model.end_day("{model.date()} close", 1, edit filter)
 }
 
-test "the rows agree with the model" (steps: List<Step>) { check_against_model(steps) }
+test "the rows agree with the model" (steps: List<Step>) {
+  for takes_late in [false, true] { check_against_model(steps, takes_late) }
+}
 
 // Generated lists are short, and leave most wells untested. These steps mostly keep wells open and
 // tested, and move them several times a day. Their tests are from 0 to `top_rate`.
@@ -356,6 +612,33 @@ test "the rows agree with the model while the wells are testing dry" (seed: u64)
   check_against_model(List.filled_by(120, _ => busy_step(edit rng, top_rate)))
 }
 
+// A step of the same kinds, but late. Its time is often midnight, where other changes are too.
+fn late_step(edit rng: random.Rng, top_rate: Volume) -> Step {
+  loop {
+    late: LateStep = match busy_step(edit rng, top_rate) {
+      :shut(valve) => :shut(valve)
+      :open(valve) => :open(valve)
+      :pipe(source, outlet) => :route(source, outlet)
+      :test(well, rate, _) => :test(well, rate, is_accepted: rng.below(2) == 0)
+      :total(meter, liters) => :total(meter, liters)
+      else => continue
+    }
+
+    return :late(1 + rng.below(reach), rng.below(4) * 6, 0, late)
+  }
+}
+
+test "the rows and adjustments agree with the model while half the lines are late" (seed: u64) {
+  set_time_limit(120s)
+  var rng = random.new(seed)
+  top_rate = 1 + rng.below(3)
+  steps = List.filled_by(120, _ => {
+    if rng.below(2) == 0 { busy_step(edit rng, top_rate) } else { late_step(edit rng, top_rate) }
+  })
+
+  check_against_model(steps, takes_late: true)
+}
+
 const every_kind_of_line = """
   2027-01-01 meter M # sales
   2027-01-01 junction J M
@@ -367,10 +650,14 @@ const every_kind_of_line = """
   2027-01-01 total M 50
   2027-01-01 close
   2027-01-02 total M 60
+  2027-01-02 late 2027-01-01T08:00 route A J
+  2027-01-02 late 2027-01-01 shut J
+  2027-01-02 late 2027-01-01 test A 100 rejected
+  2027-01-02 late 2027-01-01 total M 51
   """
 
 test "damaged input is read or refused, and never panics" (position: u16, new_byte: u8?) {
-  var input = copy every_kind_of_line.bytes, filter = Filter.new(shows_junctions: true)
+  var input = copy every_kind_of_line.bytes, filter = Filter.new(shows_junctions: true, late: reach)
   index = Int(position) % input.size
   if new_byte is some(byte) { input[index] = byte } else { input.truncate(index) }
   for line in input.split('\n') {
