@@ -203,3 +203,43 @@ test "a day that's refused as it closes prints no adjustments" {
     "2027-01-02 late 2027-01-01 route B J4095",
   ]) == [too_deep]
 }
+
+// By the third day B is owed more than A, so dividing the first day again gives B its liter.
+const spare_liter: List<Text> = [
+  "2027-01-01 well C M",
+  "2027-01-01 well D M",
+  "2027-01-01 shut C",
+  "2027-01-01 shut D",
+  "2027-01-01 test A 10 accepted",
+  "2027-01-02 total M 1",
+  "2027-01-03 shut A",
+  "2027-01-03 open D",
+  "2027-01-03 test D 90 accepted",
+  "2027-01-03 total M 1",
+]
+
+fn adjusted_spare_liter(lines: [Str]) -> List<Text> {
+  late = lines.map(line => "2027-01-04 late 2027-01-02{line}")
+  adjusted_pair((spare_liter + late).map(line => line[..]))
+}
+
+test "a total that no correction affects keeps its spare liter, though the carries have moved" {
+  expect adjusted_spare_liter(
+    each<List<Str>>(
+      [" total M 1"],
+      [" total M 2", " total M 1"],
+      [" test A 10 accepted"],
+      [" test A 11 accepted", " test A 11 rejected"],
+      [" test C 50 accepted"],
+      [" route C N"],
+      ["T06:00 shut A", "T06:00 open A"],
+    )
+  ).is_empty()
+}
+
+test "a total that's affected is divided by the carries as they now stand" {
+  expect adjusted_spare_liter(["T06:00 shut M", "T07:00 open M"]) == [
+    "2027-01-04 adjust 2027-01-02 share A -1 via=M now=0",
+    "2027-01-04 adjust 2027-01-02 share B +1 via=M now=1",
+  ]
+}
