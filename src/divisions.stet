@@ -1,7 +1,7 @@
 // A total that late lines can still correct, and how it was last divided.
 import ./branches { Branch, open_part }
 import ./entries { Liters }
-import ./sharing { Allocation, Carries }
+import ./sharing { Allocation, Carries, allocate }
 
 // What was divided, among which wells, and what each of them got.
 pub data Division { liters: Liters, tree: Branch, allocation: Allocation }
@@ -19,7 +19,8 @@ pub fn Total.is_affected(self, tree: Branch) -> Bool {
 // Takes back what the last division added to the carries, and divides by what's left of them.
 // Returns the division that's replaced.
 pub fn Total.divide_again(edit self, take tree: Branch, edit carries: Carries) -> Division? {
-  if @division is some(last) { carries.take_back(last.tree, last.allocation.share) }
-  allocation = carries.settle(tree, @liters)
+  if @division is some(last) { carries.add_remainders(last.tree, last.allocation.share, -1) }
+  allocation = allocate(tree, @liters, carries)
+  carries.add_remainders(tree, allocation.share, 1)
   replace(edit @division, Division { liters: @liters, tree, allocation })
 }

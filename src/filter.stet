@@ -2,7 +2,7 @@
 // every other line through.
 import time
 import ./divisions { Division }
-import ./entries { Entry, Liters, Minute, bad_line }
+import ./entries { Change, Entry, Liters, Minute, Verdict, bad_line }
 import ./history { Reach, History }
 import ./network { Id, Network }
 import ./rows
@@ -23,6 +23,7 @@ pub type Filter {
   shows_junctions: Bool,
 }
   claim @network.clock <= if @today is some(today) { today.clock } else { 0 }
+  claim if @history is some(history) { history.clock() <= (@today?.clock else 0) }
   claim if @today is some(today) {
     every meter, _ in today.totals { @network.is_meter(meter) }
   }
@@ -42,23 +43,30 @@ pub fn Filter.read_line<E>(edit self, bytes: [u8], print: fn(Str) fails E) {
   }
 
   // The network gets each change and test as it was parsed, and a change at its line's time.
-  claim before Network.apply(_, change, minute) {
+  claim before take_change(_, _, change, date, minute) {
     last entries.parse returned some(entry)
       and entry.event == :change(change)
+      and date == entry.date
       and minute == (entry.minute else 0)
   }
 
-  claim before Network.record_test(_, well, rate, verdict) {
+  claim before take_test(_, _, well, rate, verdict) {
     last entries.parse returned some(entry) and entry.event == :test(well, rate, verdict)
+  }
+
+  claim before History.correct(_, date, then, correction, _) {
+    last entries.parse returned some(entry)
+      and entry.event == :late(then, correction)
+      and date == entry.date
   }
 
   claim if succeeds {
     after entries.parse(_) returned some(entry) {
       match entry.event {
-        :change(_) => Network.apply returned _
-        :test(_, _, _) => Network.record_test returned _
+        :change(_) => take_change returned _
+        :test(_, _, _) => take_test returned _
         :close => Filter.close_day returned _
-        :late(_, _) => false
+        :late(_, _) => History.correct returned _
         :total(name, liters) => @network.id_of(name) is some(meter)
           and @today is some(today)
           and today.totals.get(meter) == liters
@@ -71,12 +79,21 @@ pub fn Filter.read_line<E>(edit self, bytes: [u8], print: fn(Str) fails E) {
     identical(filter, old self) and last entries.parse returned some(entry) and date == entry.date
   }
 
-  claim before Network.apply(network, _, _) { is_as_advanced(network) }
-  claim before Network.record_test(network, _, _, _) { is_as_advanced(network) }
+  claim before take_change(network, _, _, _, _) { is_as_advanced(network) }
+  claim before take_test(network, _, _, _, _) { is_as_advanced(network) }
+  claim before History.correct(_, _, _, _, network) { is_as_advanced(network) }
+  claim before Filter.close_day(filter, _) {
+    Filter.advance_to never called or is_as_advanced(filter.network)
+  }
+
   claim if succeeds {
-    after entries.parse(_) returned some(_) {
-      (last Network.apply(applied, _, _) returned _ and identical(@network, applied))
-        or (last Network.record_test(tested, _, _, _) returned _ and identical(@network, tested))
+    after entries.parse(_) returned some(entry) {
+      (last take_change(applied, _, _, _, _) returned _ and identical(@network, applied))
+        or (last take_test(tested, _, _, _, _) returned _ and identical(@network, tested))
+        or (last History.correct(_, _, _, _, fixed) returned _ and identical(@network, fixed))
+        or (entry.event is :close
+          and last Filter.close_day(closed, _) returned _
+          and identical(@network, closed.network))
         or is_as_advanced(@network)
     }
   }
@@ -119,8 +136,9 @@ pub fn Filter.read_line<E>(edit self, bytes: [u8], print: fn(Str) fails E) {
     }
   }
 
-  // Nothing but dividing a total changes the carries.
-  claim are_latest(@carries, old @carries)
+  // Nothing but closing a day changes the carries.
+  claim before Filter.close_day(filter, _) { are_as_closed(filter.carries, old @carries) }
+  claim are_as_closed(@carries, old @carries)
 
   line = entries.line_text(bytes)
   entry = entries.parse(line) else return print(line)
@@ -129,14 +147,8 @@ pub fn Filter.read_line<E>(edit self, bytes: [u8], print: fn(Str) fails E) {
   edit today = @today else panic("advance_to starts a day")
   today.advance_clock(entry)
   match entry.event {
-    :change(change) => {
-      @network.apply(change, today.clock)
-      if edit @history is some(history) { history.keep_change(change, today.date, today.clock) }
-    }
-    :test(well, rate, verdict) => {
-      @network.record_test(well, rate, verdict)
-      if verdict is :accepted and edit @history is some(history) { history.keep_test(well, rate) }
-    }
+    :change(change) => take_change(edit @network, edit @history, change, today.date, today.clock)
+    :test(well, rate, verdict) => take_test(edit @network, edit @history, well, rate, verdict)
     :close => @close_day(print)
     :late(then, correction) => {
       edit history = @history else fail bad_line("a late line needs the option --late DAYS")
@@ -156,6 +168,54 @@ pub fn Filter.read_line<E>(edit self, bytes: [u8], print: fn(Str) fails E) {
   print(line)
 }
 
+// These three keep the history in step with the network. Claims name them, and not the network's
+// own methods, since the history calls those too when it goes through past days.
+fn take_change(
+  edit network: Network,
+  edit history: History?,
+  change: Change,
+  date: time.Date,
+  minute: Minute,
+) {
+  proved require minute >= network.clock
+  claim before Network.apply(given, applied, at) {
+    identical(given, old network) and applied == change and at == minute
+  }
+
+  claim if succeeds {
+    last Network.apply(left, _, _) returned _ and identical(network, left)
+  }
+
+  network.apply(change, minute)
+  if edit history is some(kept) { kept.keep_change(change, date, minute) }
+}
+
+fn take_test(
+  edit network: Network,
+  edit history: History?,
+  well: Str,
+  rate: Liters,
+  verdict: Verdict,
+) {
+  claim before Network.record_test(given, name, liters, judged) {
+    identical(given, old network) and name == well and liters == rate and judged == verdict
+  }
+
+  claim if succeeds {
+    last Network.record_test(left, _, _, _) returned _ and identical(network, left)
+  }
+
+  network.record_test(well, rate, verdict)
+  if verdict is :accepted and edit history is some(kept) { kept.keep_test(well, rate) }
+}
+
+fn start_day(edit network: Network, edit history: History?, closed: time.Date?) {
+  claim network.is_day_after(old network)
+
+  if closed is some(date) and edit history is some(kept) { kept.end_day(date) }
+  network.start_next_day()
+}
+
 // Ends the stream, which closes its last day.
 pub fn Filter.finish<E>(edit self, print: fn(Str) fails E) {
   claim before Filter.close_day(filter, _) { identical(filter, old self) }
@@ -166,8 +226,9 @@ pub fn Filter.finish<E>(edit self, print: fn(Str) fails E) {
 
 // Nothing has been done to `network` since the filter moved to the line's date.
 spec fn is_as_advanced(network: Network) -> Bool {
-  Network.apply never called
-    and Network.record_test never called
+  take_change never called
+    and take_test never called
+    and History.correct never called
     and last Filter.advance_to(advanced, _, _) returned _
     and identical(network, advanced.network)
 }
@@ -177,9 +238,26 @@ spec fn total_on(date: time.Date, meter: Id, held: Day?) -> Liters? {
   if held is some(day) and day.date == date { day.totals.get(meter) } else { none }
 }
 
+spec fn are_as_closed(carries: Carries, at_start: Carries) -> Bool {
+  (Filter.close_day never called and identical(carries, at_start))
+    or (last Filter.close_day(closed, _) returned _ and identical(carries, closed.carries))
+    or any Filter.close_day(stopped, _) failed _ { identical(carries, stopped.carries) }
+}
+
 spec fn are_latest(carries: Carries, at_start: Carries) -> Bool {
-  (Carries.settle never called and identical(carries, at_start))
+  (Carries.settle never called and are_as_adjusted(carries, at_start))
     or (last Carries.settle(settled, _, _) returned _ and identical(carries, settled))
+}
+
+spec fn are_as_adjusted(carries: Carries, at_start: Carries) -> Bool {
+  (History.settle never called and identical(carries, at_start))
+    or (last History.settle(_, _, adjusted, _, _) returned _ and identical(carries, adjusted))
+}
+
+// Nothing but the day's late lines has changed the network.
+spec fn is_up_to_date(network: Network, at_start: Network) -> Bool {
+  (not History.update returned _ and identical(network, at_start))
+    or (last History.update(_, updated) returned _ and identical(network, updated))
 }
 
 // Prints the current day's adjustments and then the rows for its totals, unless that's been done.
@@ -196,7 +274,12 @@ fn Filter.close_day<E>(edit self, print: fn(Str) fails E) {
   claim if succeeds { Carries.settle.calls.size == rows.Writer.write.calls.size }
   claim before Carries.settle(_, tree, total) {
     old @today is some(day) and any meter, liters in day.totals {
-      liters == total and (old @network).is_traced(meter, tree)
+      liters == total
+        and if old @history is some(history) and history.has_late_lines() {
+          last History.update(_, updated) returned _ and updated.is_traced(meter, tree)
+        } else {
+          (old @network).is_traced(meter, tree)
+        }
     }
   }
 
@@ -219,8 +302,10 @@ fn Filter.close_day<E>(edit self, print: fn(Str) fails E) {
 
   // Each total is divided by the carries that the one before it left, and those are what's kept.
   claim before Carries.settle(carries, _, _) { are_latest(carries, old @carries) }
-  claim are_latest(@carries, old @carries)
-  claim identical(@network, old @network)
+  claim are_latest(@carries, old @carries) or History.settle failed _
+  claim is_up_to_date(@network, old @network)
+  claim (old @history is some(history) and history.has_late_lines())
+    or identical(@network, old @network)
 
   edit today = @today else return
   if today.is_closed { return }
@@ -234,6 +319,10 @@ fn Filter.close_day<E>(edit self, print: fn(Str) fails E) {
     history.settle(today.date, edit @carries, @shows_junctions, print)
   }
 
+  prove every (tree, total) in traced {
+    any meter, liters in today.totals { liters == total and @network.is_traced(meter, tree) }
+  }
+
   for (meter, total) in take traced {
     allocation = @carries.settle(meter, total)
     writer = rows.Writer { date: today.date, carries: @carries, shows_junctions: @shows_junctions }
@@ -242,23 +331,21 @@ fn Filter.close_day<E>(edit self, print: fn(Str) fails E) {
       history.keep_total(Division { liters: total, tree: meter, allocation })
     }
   }
-
-  if edit @history is some(history) { history.end_day(today.date) }
 }
 
 fn Filter.advance_to<E>(edit self, date: time.Date, print: fn(Str) fails E) {
   // The network forgets a day only when the date moves on, and only after that day has closed.
-  claim before Network.start_next_day { Filter.close_day returned _ }
+  claim before start_day { Filter.close_day returned _ }
   claim if succeeds {
-    (Network.start_next_day called) == not (old @today is some(day) and day.date == date)
+    (start_day called) == not (old @today is some(day) and day.date == date)
   }
 
   // The old day closes as it stood, and the new one starts from that same network.
   claim before Filter.close_day(filter, _) { identical(filter, old self) }
-  claim before Network.start_next_day(network) { identical(network, old @network) }
+  claim before start_day(network, _, _) { is_up_to_date(network, old @network) }
   claim if succeeds {
-    (Network.start_next_day never called and identical(self, old self))
-      or (last Network.start_next_day(started) returned _ and identical(@network, started))
+    (start_day never called and identical(self, old self))
+      or (last start_day(started, _, _) returned _ and identical(@network, started))
   }
 
   // No day is opened twice.
@@ -278,7 +365,7 @@ fn Filter.advance_to<E>(edit self, date: time.Date, print: fn(Str) fails E) {
   }
 
   @close_day(print)
-  @network.start_next_day()
+  start_day(edit @network, edit @history, @today?.date)
   @today = Day { date }
 }
 

@@ -25,6 +25,11 @@ pub type History {
   corrected_from: time.Date? = none,  // The earliest day that today's late lines are about.
 }
 
+// The time of today's latest change.
+pub spec fn History.clock(self) -> Int { @today.clock() }
+
+pub spec fn History.has_late_lines(self) -> Bool { @corrected_from is not none }
+
 const last_minute = minutes_per_day - 1
 
 pub fn History.new(reach: Reach) -> History { History { reach } }
@@ -54,6 +59,11 @@ pub fn History.correct(
   correction: Correction,
   edit network: Network,
 ) {
+  claim @clock() == (old self).clock()
+  claim network.clock <= max((old network).clock, @clock()) and network.has_meters_of(old network)
+  claim (not History.update returned _ and identical(network, old network))
+    or (last History.update(_, updated) returned _ and identical(network, updated))
+
   if then >= date {
     fail bad_line("a late line has to be for a day before {date}")
   }
@@ -125,6 +135,9 @@ fn PastDay.refusal(self, bad: BadLine) -> BadLine { bad_line("on {@date}, {bad.r
 
 // Brings the network into line with today's late lines, if there were any.
 pub fn History.update(self, edit network: Network) {
+  claim network.clock <= max((old network).clock, @clock()) and network.has_meters_of(old network)
+  claim if fails or not @has_late_lines() { identical(network, old network) }
+
   if @corrected_from is none { return }
 
   var corrected = copy @start
@@ -144,6 +157,8 @@ pub fn History.settle<E>(
   shows_junctions: Bool,
   print: fn(Str) fails E,
 ) {
+  claim @clock() == (old self).clock()
+
   first = @corrected_from.take() else return
   var network = copy @start
   for edit day in @past {
@@ -162,6 +177,8 @@ pub fn History.settle<E>(
 
 // Makes today a past day, and forgets those that tomorrow's late lines couldn't reach.
 pub fn History.end_day(edit self, date: time.Date) {
+  claim @clock() == 0
+
   @past.push(PastDay { date, record: replace(edit @today, Record.new()) })
   expired = @past.partition_point(day => days_between(day.date, date) >= @reach)
   for day in @past[..expired] {

@@ -89,6 +89,10 @@ pub spec fn Network.is_meter(self, id: Id) -> Bool {
   @node(id) is some(node) and node.kind is :meter
 }
 
+pub spec fn Network.has_meters_of(self, before: Network) -> Bool {
+  every id: Id { @is_meter(id) == before.is_meter(id) }
+}
+
 pub spec fn Network.is_well(self, id: Id) -> Bool { @node(id) is some(node) and node.kind is :well }
 
 // The well's last accepted test, if it has one.
@@ -246,11 +250,24 @@ pub fn Network.correct_to(edit self, take corrected: Network) {
     corrected.nodes[at].name == node.name and corrected.nodes[at].kind == node.kind
   }
 
+  claim identical(self, corrected) and @has_meters_of(old self)
+
   self = corrected
 }
 
 // Both names have to be in the network.
 pub fn Network.is_added_before(self, name: Str, other: Str) -> Bool { @ids[name] < @ids[other] }
+
+// The same nodes, all day as they were in the last minute of `before`.
+pub spec fn Network.is_day_after(self, before: Network) -> Bool {
+  @has_same_nodes(before) and every minute in 0..minutes_per_day {
+    every id: Id {
+      @is_open_at(id, minute) == before.is_open_at(id, minutes_per_day - 1) and every outlet: Id {
+        @is_piped(id, outlet, minute) == before.is_piped(id, outlet, minutes_per_day - 1)
+      }
+    }
+  }
+}
 
 // Forgets the day's history. What's open and piped at midnight stays so.
 pub fn Network.start_next_day(edit self) {

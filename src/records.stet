@@ -42,11 +42,19 @@ pub type Record {
   tests: List<AcceptedTest> = [],
   pub totals: Map<Text, Total> = Map(),  // By meter, in the order in which they're divided.
 }
+  claim every later in 0..@changes.size {
+    every earlier in 0..later { @changes[earlier].minute <= @changes[later].minute }
+  }
+
+// The time of the day's latest change.
+pub spec fn Record.clock(self) -> Int { @changes.last()?.minute else 0 }
 
 pub fn Record.new() -> Record { Record {} }
 
 // The change goes after all those at or before its minute.
 pub fn Record.add_change(edit self, change: Change, minute: Minute) {
+  claim @clock() == max((old self).clock(), minute)
+
   at = @changes.partition_point(earlier => earlier.minute <= minute)
   @changes.insert(at, TimedChange { minute, change: keep(change) })
 }
@@ -69,7 +77,14 @@ pub fn Record.set_total(edit self, meter: Str, liters: Liters) {
 
 // Takes the network from the end of the day before to the end of this one.
 pub fn Record.replay(self, edit network: Network) {
+  claim network.clock <= @clock()
+
   network.start_next_day()
-  for timed in @changes { network.apply(timed.change.borrowed(), timed.minute) }
+  for at, timed in @changes {
+    invariant network.clock <= if at == 0 { 0 } else { @changes[at - 1].minute }
+
+    network.apply(timed.change.borrowed(), timed.minute)
+  }
+
   for test in @tests { network.record_test(test.well, test.rate, :accepted) }
 }

@@ -21,7 +21,7 @@ pub fn Carries.new() -> Carries {
 pub fn Carries.of(self, well: Str) -> Int { @by_well.get(well) else 0 }
 
 // The sum of the remainders on all of one well's rows.
-spec fn remainders_of(well: Str, branch: Branch, share: Share) -> Int {
+pub spec fn remainders_of(well: Str, branch: Branch, share: Share) -> Int {
   own = if branch.source is :well(_) and branch.name == well { share.remainder } else { 0 }
   own + inlet_remainders_of(well, branch, share, branch.inlets.size)
 }
@@ -47,18 +47,10 @@ pub fn Carries.settle(edit self, meter: Branch, total: Liters) -> Allocation {
   allocation
 }
 
-// Undoes what `settle` added when it gave this share.
-pub fn Carries.take_back(edit self, meter: Branch, share: Share) {
-  claim every well: Text {
-    @of(well) == (old self).of(well) - remainders_of(well, meter, share)
-  }
+pub type Sign = Int where it == 1 or it == -1
 
-  @add_remainders(meter, share, -1)
-}
-
-type Sign = Int where it == 1 or it == -1
-
-fn Carries.add_remainders(edit self, branch: Branch, share: Share, sign: Sign) {
+// With a sign of -1, it takes them back.
+pub fn Carries.add_remainders(edit self, branch: Branch, share: Share, sign: Sign) {
   claim every well: Text {
     @of(well) == (old self).of(well) + sign * remainders_of(well, branch, share)
   }
