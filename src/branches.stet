@@ -78,10 +78,17 @@ pub fn junction(name: Str, take inlets: List<Branch>) -> Branch {
 
 // The same tree without the ways on which no well was open.
 pub fn open_part(branch: Branch) -> Branch {
+  claim every name: Text { minutes_of(name, result) == minutes_of(name, branch) }
+
   if branch.source is :well(_) { return branch }
 
   var inlets = List<Branch>()
-  for inlet in branch.inlets {
+  for at, inlet in branch.inlets {
+    invariant every name: Text {
+      inlets.sum(kept => minutes_of(name, kept))
+        == branch.inlets[..at].sum(done => minutes_of(name, done))
+    }
+
     if inlet.open_minutes > 0 { inlets.push(open_part(inlet)) }
   }
 

@@ -1,6 +1,7 @@
 // Follows the stream a line at a time. It holds each total back until its day closes, and copies
 // every other line through.
 import time
+import ./adjustments
 import ./divisions { Division }
 import ./entries { Change, Entry, Liters, Minute, Verdict, bad_line }
 import ./history { Reach, History }
@@ -121,6 +122,7 @@ pub fn Filter.read_line<E>(edit self, bytes: [u8], print: fn(Str) fails E) {
 
   // Rows are written only by closing a day, which is done once, with the totals that it has.
   claim never uses rows.Writer.write except [Filter.close_day]
+  claim never uses adjustments.Writer.write except [Filter.close_day]
   claim before Filter.close_day(filter, _) {
     if filter.today is some(day) {
       every meter: Id {
@@ -262,8 +264,10 @@ spec fn is_up_to_date(network: Network, at_start: Network) -> Bool {
 
 // Prints the current day's adjustments and then the rows for its totals, unless that's been done.
 fn Filter.close_day<E>(edit self, print: fn(Str) fails E) {
-  // A day that's refused has none of its rows written.
-  claim if fails entries.BadLine(_) { rows.Writer.write never called }
+  // A day that's refused has none of its rows or adjustments written.
+  claim if fails entries.BadLine(_) {
+    rows.Writer.write never called and adjustments.Writer.write never called
+  }
 
   // An open day has as many sets of rows as totals. Each is for a meter's own tree and total.
   claim if succeeds {
@@ -298,6 +302,16 @@ fn Filter.close_day<E>(edit self, print: fn(Str) fails E) {
     last Carries.settle(_, divided, _) returned settled
       and identical(tree, divided)
       and identical(allocation, settled)
+  }
+
+  // Adjustments come first, and each total is kept for later ones just as it was divided.
+  claim before History.settle(_, _, carries, _, _) {
+    Carries.settle never called and identical(carries, old @carries)
+  }
+
+  claim before History.keep_total(_, division) {
+    last Carries.settle(_, tree, liters) returned allocation
+      and identical(division, Division { liters, tree, allocation })
   }
 
   // Each total is divided by the carries that the one before it left, and those are what's kept.

@@ -30,6 +30,9 @@ pub spec fn History.clock(self) -> Int { @today.clock() }
 
 pub spec fn History.has_late_lines(self) -> Bool { @corrected_from is not none }
 
+// What the past days' totals have added to the well's carry.
+spec fn History.carried(self, well: Str) -> Int { @past.sum(day => day.record.carried(well)) }
+
 const last_minute = minutes_per_day - 1
 
 pub fn History.new(reach: Reach) -> History { History { reach } }
@@ -59,6 +62,14 @@ pub fn History.correct(
   correction: Correction,
   edit network: Network,
 ) {
+  claim if succeeds {
+    then < date and date.day_number() - then.day_number() <= @reach
+  }
+
+  claim if succeeds { @has_late_lines() }
+
+  // What a total added to the carries is remembered until it's divided again.
+  claim every well: Text { @carried(well) == (old self).carried(well) }
   claim @clock() == (old self).clock()
   claim network.clock <= max((old network).clock, @clock()) and network.has_meters_of(old network)
   claim (not History.update returned _ and identical(network, old network))
@@ -158,6 +169,26 @@ pub fn History.settle<E>(
   print: fn(Str) fails E,
 ) {
   claim @clock() == (old self).clock()
+  claim not @has_late_lines()
+  claim (old self).has_late_lines()
+    or (adjustments.Writer.write never called and identical(carries, old carries))
+
+  // No rounding is lost or counted twice: the carries change just as what the totals carry does.
+  claim every well: Text {
+    carries.of(well) - @carried(well) == (old carries).of(well) - (old self).carried(well)
+  }
+
+  // Only a total that's affected is divided again, among the wells that were just traced.
+  claim before Total.divide_again(total, tree, _) {
+    last Total.is_affected(asked, compared) returned true and asked == total and compared == tree
+  }
+
+  // Rows go from a total's last division to its new one.
+  claim before adjustments.Writer.write(_, before, after, _) {
+    last Total.divide_again(total, _, _) returned replaced
+      and before == replaced
+      and total.division == after
+  }
 
   first = @corrected_from.take() else return
   var network = copy @start

@@ -5,6 +5,7 @@
 import cli
 import io
 import system
+import ./adjustments
 import ./entries
 import ./filter { Filter }
 import ./history
@@ -52,10 +53,11 @@ fn each_line_with_ending<E>(take input: io.Reader, handle: fn([u8]) fails E) {
 }
 
 fn main() -> u8 {
-  // Once a line has been refused, no row is written.
+  // Once a line has been refused, no row or adjustment is written.
   claim before Filter.read_line { Filter.read_line never failed }
   claim before Filter.finish { Filter.read_line never failed }
   claim never uses rows.Writer.write except [Filter.read_line, Filter.finish]
+  claim never uses adjustments.Writer.write except [Filter.read_line, Filter.finish]
 
   // Any exit code but 2 says that all that was printed reached standard output.
   claim result == 2 or io.with_stdout never failed

@@ -49,6 +49,11 @@ pub type Record {
 // The time of the day's latest change.
 pub spec fn Record.clock(self) -> Int { @changes.last()?.minute else 0 }
 
+// What the day's totals have added to the well's carry.
+pub spec fn Record.carried(self, well: Str) -> Int {
+  @totals.values().sum(total => total.carried(well))
+}
+
 pub fn Record.new() -> Record { Record {} }
 
 // The change goes after all those at or before its minute.
@@ -72,6 +77,8 @@ pub fn Record.strike_tests(edit self, well: Str, rate: Liters) -> Bool {
 
 // Replaces the meter's total in its place, or else adds one after the others.
 pub fn Record.set_total(edit self, meter: Str, liters: Liters) {
+  claim every well: Text { @carried(well) == (old self).carried(well) }
+
   @totals.get_or_insert(meter, Total { liters }).liters = liters
 }
 
