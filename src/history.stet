@@ -157,6 +157,8 @@ pub fn History.update(self, edit network: Network) {
   }
 
   @today.replay(edit corrected) catch bad { fail bad_line("today, {bad.reason}") }
+
+  // allow(slow-guard): one look at each node costs less than the copy above.
   network.correct_to(corrected)
 }
 
@@ -178,7 +180,7 @@ pub fn History.settle<E>(
     carries.of(well) - @carried(well) == (old carries).of(well) - (old self).carried(well)
   }
 
-  // Only a total that's affected is divided again, among the wells that were just traced.
+  // Only a total that's affected is divided again.
   claim before Total.divide_again(total, tree, _) {
     last Total.is_affected(asked, compared) returned true and asked == total and compared == tree
   }
