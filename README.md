@@ -6,7 +6,7 @@ whole liters, and carries each well's rounding remainder forward.
 
 Build it with `stet build`, which writes tmp/main. It reads a file, or standard input:
 
-    tmp/main [--junctions] [FILE]
+    tmp/main [--junctions] [--late DAYS] [FILE]
 
 For example, examples/field.txt holds:
 
@@ -53,11 +53,12 @@ Each total is replaced by rows, and every other line is copied through. To see j
 | `DATE test WELL LITERS_PER_DAY accepted` | Records a test. With `rejected`, it changes nothing. |
 | `DATE total METER LITERS` | Gives the meter's volume for that whole day. |
 | `DATE close` | Closes the day now, so that a live feed needn't wait for tomorrow's first line. |
+| `DATE late LINE` | Corrects a closed day, with `--late`. See [Late lines](#late-lines). |
 
-A DATE is `2027-01-31` or, except for `total` and `close`, `2027-01-31T06:30`. Lines come in time
-order, and a change with no time is at 00:00. A day closes at `close`, at a line with a later date,
-or at the end of the input. Volumes are whole liters, up to a trillion. A word that begins with `#`
-starts a comment.
+A DATE is `2027-01-31` or, except for `total`, `close` and `late`, `2027-01-31T06:30`. Lines come in
+time order, and a change with no time is at 00:00. A day closes at `close`, at a line with a later
+date, or at the end of the input. Volumes are whole liters, up to a trillion. A word that begins with
+`#` starts a comment.
 
 Every line ends with LF or CR LF. A last line without one may have been cut off, so it's a bad line,
 even if it's a comment or `close`. Empty input is fine. Input that's cut exactly between two lines
@@ -97,6 +98,54 @@ A bad line stops the run with its line number and exit code 1. Days that had clo
 printed, and the open day gets no rows. A wrong option, or failed input or output, exits with 2, even
 if there was a bad line too. A closed pipe, as with `| head`, ends the run quietly with 141.
 
+## Late lines
+
+To correct a day that has closed, append `DATE late LINE` and run with `--late DAYS`, from 1 to 9999.
+The rows that were already printed stay as they were, and the differences follow. For example,
+examples/late.txt ends by saying that B was shut a week before:
+
+    $ tmp/main --late 30 examples/late.txt | tail -5
+    2027-01-02 share A 133 via=sales open=24:00 test=200 carry=+0.000
+    2027-01-02 share B 67 via=sales open=24:00 test=100 carry=+0.000
+    2027-01-09 late 2027-01-02T06:00 shut B
+    2027-01-09 adjust 2027-01-02 share A +44 via=sales now=177
+    2027-01-09 adjust 2027-01-02 share B -44 via=sales now=23
+
+DATE is the current day, with no time. LINE is dated 1 to DAYS days earlier, even on a day that had
+no lines. Late lines are copied through, even totals, and each corrects the record as earlier ones
+left it:
+
+| LINE | What it does |
+|-|-|
+| `shut`, `open` or `route` | Goes after all changes at or before its minute, and lasts until a later change undoes it, perhaps into today. |
+| `test … accepted` | Goes after its day's other tests, whatever its time, and holds until the well's next. |
+| `test … rejected` | Strikes out that well's accepted tests of that date and rate. It's a bad line if there are none. |
+| `total` | Replaces that meter's total for that date, in its place. If there was none, it goes after that day's others. |
+
+A late line is also bad if it's too old, if the option is missing, or if the corrected record would
+have a bad line, such as a name used before it's added or a loop on any day since. Each is judged as
+it comes, and the message has its own line number. A day with a bad line gets no adjustments.
+
+When a day closes, its late lines are settled together, before its own totals. A past total is divided
+again only if it's new, or if one of these differs from when it was last divided: its liters, any
+well's open minutes on any way to that meter, or the test of a well that was open to it.
+
+Those totals are taken oldest first, and within a day in their order. For each, what it last added to
+the wells' carries is taken back. It's then divided by the usual rules, with the carries as they now
+stand, and its new remainders are carried. So a spare liter can land elsewhere than it would if you
+edited the stream and ran it again.
+
+Each of its figures that changed gets a row, before the closing day's own rows:
+
+    DATE adjust THEN share WELL CHANGE via=… now=LITERS
+    DATE adjust THEN subtotal JUNCTION CHANGE via=… now=LITERS
+    DATE adjust THEN unallocated METER CHANGE now=LITERS
+
+DATE is the closing day, THEN the corrected one, and `now` the new figure. CHANGE is signed, as in
+`+12` or `-3`, and is measured from the figure as last adjusted. Each way has its own figure, and one
+that's absent before or after counts as zero. Within a total, these come in the order of ordinary
+rows, with unallocated last. Subtotals need `--junctions`.
+
 ## What's proved and what's tested
 
 Proved, about a line as it's read:
@@ -107,7 +156,7 @@ Proved, about a line as it's read:
 The other proofs begin at a line that has been parsed, and end where a total's shares are handed over
 to be printed.
 
-Proved, about the network and its hours:
+Proved, about the network and its hours, apart from what late lines do to them:
 
 - A shutdown, an opening, a rerouting or an addition takes effect from the date and minute on its
   line, and changes nothing else. An accepted test replaces its well's last one, and a rejected one
@@ -128,21 +177,38 @@ Proved, about dividing any total with any carries:
   proportion is by the first of the rules above that applies. For one that was rerouted, that holds
   for each of its rows.
 - A well's carry changes by its exact share less the liters that it got, with each row's difference
-  rounded down to a billionth of a liter. Each total is divided by the carries that the last one left.
+  rounded down to a billionth of a liter. Each total is divided by the carries that the last one left,
+  or that the day's adjustments left.
 - No spare liter could be moved to a row that's owed more, or that's owed as much and comes first,
   without putting some share a liter or more from exact. A row is owed its well's carry from before
   that total, plus the fraction of a liter in its own exact share.
 
 Proved, about closing a day:
 
-- A total is kept until its own day closes, and no longer. A day closes only once.
-- Rows are only written for a total of that day, divided among the wells behind its own meter, and
-  there are as many sets of rows as totals.
-- A day that's refused as it closes gets no rows, and none are written after a refused line.
+- A total waits for its rows until its own day closes, and no longer. A day closes only once.
+- Ordinary rows are only written for a total of that day, divided among the wells behind its own
+  meter, and there are as many sets of rows as totals.
+- A day that's refused as it closes gets no rows or adjustments, and none are written after a
+  refused line.
 - A run whose rows couldn't be written never exits with 0 or 1.
+
+Proved, about late lines:
+
+- One is only taken if it's dated 1 to DAYS days back.
+- A past total is only divided again if it's new, or if its liters or what's traced behind its meter
+  have changed.
+- It's divided just as any total is, so the rules for shares above hold for its new figures, by the
+  hours and tests that were traced for it.
+- It's divided by carries from which its last remainders have been taken back exactly, and its new
+  ones are added once. That holds however often it's corrected.
 
 Only tested:
 
+- Keeping each day's lines and shares for DAYS days, what each late line does to them, and working
+  out each day's network from them, including the current day's.
+- That every total that's affected is divided again, and that one isn't affected by a change to a
+  well that was shut all day.
+- That a day's rows plus its adjustments come to its new figures, and the order of the adjustments.
 - Parsing, and which other lines and days are refused, including a routing that would make a loop.
   The proofs would still hold if a good line were refused.
 - Which junctions each row is put behind, and how a rerouted well's minutes are split among its rows.
@@ -151,9 +217,10 @@ Only tested:
 - The text of the rows, that a total's line is never copied, and that every other good line is.
 
 The main test compares the printed rows with a minute-by-minute model on generated streams, down to
-who gets each spare liter. Other tests cut a feed off at every byte of a line, and put a CR at every
-place in one. Others build up carries of three and five liters, and see repayment follow. No limit on
-a carry is proved, and nor is how soon it's repaid.
+who gets each spare liter. With late lines, the model works each past day out afresh from the
+corrected record, and holds its rows plus its adjustments to the same rules. Other tests cut a feed
+off at every byte of a line, and put a CR at every place in one. Others build up carries of three and
+five liters, and see repayment follow. No limit on a carry is proved, and nor is how soon it's repaid.
 
 Overflow, indexes and the depth of the network are checked at run time. The proofs don't rule out a
 panic or a run that never ends.
@@ -162,3 +229,10 @@ A year of 10,000 wells takes about 5 seconds and 13 MB. Memory grows with the ne
 a well, and not with the length of the stream. Closing a day takes about 300 bytes for each of its
 rows and subtotals, and a rerouted junction repeats all that's behind it for each way that it took.
 So moving 2,000 wells to a new header every minute of a day takes 850 MB.
+
+With `--late`, the lines and shares of the last DAYS days are kept too, at about 250 bytes a row.
+5,000 wells with `--late 60` take about 90 MB, however long the stream is. A day with 200 late tests,
+shutdowns or totals then adds under a second, and one with 200 late routings about two. Each day with
+late lines goes through all the kept days' lines again, and so does each late routing, so choose DAYS
+no larger than you need. With over 4,094 junctions, each late routing also has the depth of every day
+since checked, and 200 of them take about 15 seconds.

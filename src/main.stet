@@ -22,12 +22,25 @@ import ./rows
 //     DATE test WELL LITERS_PER_DAY accepted|rejected
 //     DATE total METER LITERS
 //     DATE close
+//     DATE late LINE
 //
-// A DATE is 2027-01-31 or, except for total and close, 2027-01-31T06:30.
+// A DATE is 2027-01-31 or, except for total, close and late, 2027-01-31T06:30.
+//
+// A late line needs --late, and corrects a closed day. Its DATE is the current day, and its LINE is
+// a test, shut, open, route or total line from 1 to DAYS days earlier. A change lasts until a later
+// one undoes it, an accepted test goes after its day's others, a rejected one strikes out the
+// well's accepted tests of that date and rate, and a total replaces any that its meter had.
+//
+// When the current day closes, each past total that's affected is divided again, oldest first, and
+// each figure that changed gets a row. THEN is the corrected day, and CHANGE is signed:
+//
+//     DATE adjust THEN share WELL CHANGE via=WAY now=LITERS
+//     DATE adjust THEN subtotal JUNCTION CHANGE via=WAY now=LITERS
+//     DATE adjust THEN unallocated METER CHANGE now=LITERS
 data Options {
   file: cli.FileOrDash?,  // the stream to read, in place of standard input
   junctions: Bool,        // also print a subtotal row for each junction
-  late: history.Reach?,   // allow late lines for up to DAYS days back, from 1 to 9999
+  late: history.Reach?,   // allow late lines for up to DAYS days back
 }
 
 Options is cli.Cli { file as "FILE", late as "--late DAYS" }
