@@ -1,7 +1,11 @@
 # Notes
 
 ## Open questions about the spec
-None.
+Should a retired well be named where it has liters to account for? The ticket for `retire` says that
+no row of any kind names it from that day on. But a well that's retired at noon has a share of that
+morning's oil, and a late line can change its share of an earlier day. Leaving those rows out would
+lose liters (rules 1 and 9), and giving the liters to its neighbors would break rules 4 and 13. So
+for now they're printed, and only its rows of zero liters are left out.
 
 ## Rules that must always hold
 1. No liter is made or lost: at the meter and at every junction, the shares add up exactly.
@@ -19,6 +23,10 @@ None.
 10. A total that no correction affects is never adjusted, and no adjustment comes from a day that had
     a bad line.
 11. No rounding is lost or counted twice in the carries, however often a day is corrected.
+12. A retired well never flows after the minute of its retirement, whatever lines follow, late ones
+    included.
+13. Every other well's rows and adjustments are just what they'd be if a retired well had only been
+    shut at that minute.
 
 ## Other rules
 - Every day has 24 hours. There are no time zones or clock changes.
@@ -45,8 +53,8 @@ None.
 - Shutting what's shut, or opening what's open, changes nothing. Opening a junction doesn't open a
   well that was itself shut.
 - Wells, junctions and meters share one set of names, in which case matters. A name has no slash,
-  space or control character, and has to be added before it's used. Nothing is ever removed, so a
-  well that's shut for good keeps getting rows of zero.
+  space or control character, and has to be added before it's used. A well that's only shut keeps
+  getting rows of zero, however long it's shut.
 - A routing that would make a loop is refused. So is a day with a total whose network is more than
   4,096 levels deep, counting the meter and the well.
 - A comment on a total's line goes with the total, and isn't copied.
@@ -61,3 +69,10 @@ None.
 - Late lines that cancel out within a day adjust nothing, and leave the carries alone.
 - A total that's divided again can move a spare liter between wells that the correction didn't touch,
   since it's divided by today's carries. The carries can also change with no row to show for it.
+- On the day of its retirement, a well's row of zero liters is left out even if it was open for a
+  while. So a total of zero has no share or unallocated row if that was its meter's only well.
+- A well's first `retire` sets the minute of its retirement. A late `open` from before that minute is
+  taken, and lasts until then at most.
+- A retired well's carry stays with it, and is never paid out or passed on. The well still counts as
+  a level of its network.
+- A late `retire` is a line that can't be parsed, so it closes no day.
