@@ -18,6 +18,7 @@ pub type Change =
   | route(name: Str, outlet: Str)
   | shut(name: Str)
   | open(name: Str)
+  | retire(well: Str)
 
 pub type Verdict = accepted | rejected
 
@@ -48,6 +49,7 @@ table Keyword | operands: Str {
   route       | " NAME OUTLET"
   shut        | " NAME"
   open        | " NAME"
+  retire      | " WELL"
   test        | " WELL LITERS_PER_DAY accepted|rejected"
   total       | " METER LITERS"
   close       | ""
@@ -134,6 +136,7 @@ fn parse_event(words: [Str]) -> Event {
     ["route", name, outlet] => :change(:route(name, outlet))
     ["shut", name] => :change(:shut(name))
     ["open", name] => :change(:open(name))
+    ["retire", well] => :change(:retire(well))
     ["test", well, rate, "accepted"] => :test(well, parse_liters(rate), :accepted)
     ["test", well, rate, "rejected"] => :test(well, parse_liters(rate), :rejected)
     ["total", meter, liters] => :total(meter, parse_liters(liters))

@@ -12,6 +12,7 @@ test "each kind of line" {
   expect event_of("2027-01-05 route A M") == :change(:route("A", "M"))
   expect event_of("2027-01-05 shut A") == :change(:shut("A"))
   expect event_of("2027-01-05 open A") == :change(:open("A"))
+  expect event_of("2027-01-05 retire A") == :change(:retire("A"))
   expect event_of("2027-01-05 test A 1200 accepted") == :test("A", 1200, :accepted)
   expect event_of("2027-01-05 test A 0 rejected") == :test("A", 0, :rejected)
   expect event_of("2027-01-05 total M 1000000000000") == :total("M", 1_000_000_000_000)
@@ -47,6 +48,7 @@ test "bad volumes are refused" {
 test "other mistakes are refused" {
   expect refusal(each("2027-01-05", "2027-01-05 drill A")).starts_with("expected one of these")
   expect refusal("2027-01-05 well A") == "expected: DATE well NAME OUTLET"
+  expect refusal("2027-01-05 retire {each("", "A B")}") == "expected: DATE retire WELL"
   expect refusal("2027-01-05 close M") == "expected: DATE close"
   expect refusal(each("2027-01-05 test A 5", "2027-01-05 test A 5 maybe"))
     == "expected: DATE test WELL LITERS_PER_DAY accepted|rejected"
@@ -70,7 +72,7 @@ test "each kind of late line" {
   expect correction_of("2027-01-05 late 2027-01-02 total M 9") == :total("M", 9)
 }
 
-test "a late line can't add a name, close a day or hold another" {
+test "a late line can't add a name, retire a well, close a day or hold another" {
   rest = each(
     "",
     "shut A",
@@ -79,6 +81,7 @@ test "a late line can't add a name, close a day or hold another" {
     "2027-01-02 meter M",
     "2027-01-02 junction J M",
     "2027-01-02 well A M",
+    "2027-01-02 retire A",
     "2027-01-02 close",
     "2027-01-03 late 2027-01-02 shut A",
   )

@@ -649,6 +649,7 @@ const every_kind_of_line = """
   2027-01-01T09:00 open A
   2027-01-01 total M 50
   2027-01-01 close
+  2027-01-02T10:00 retire A
   2027-01-02 total M 60
   2027-01-02 late 2027-01-01T08:00 route A J
   2027-01-02 late 2027-01-01 shut J

@@ -858,3 +858,65 @@ test "a late routing that would make a loop on a later day is refused" with scen
       == CommandResult { exit_code: 1, stdout: output, stderr: "wellshare: {problem}\n" }
   })
 }
+
+const old_field = """
+  2027-01-01 meter M
+  2027-01-01 junction J M
+  2027-01-01 well A M
+  2027-01-01 well B J
+  2027-01-01 well C M
+  2027-01-01 test A 200 accepted
+  2027-01-01 test B 100 accepted
+  2027-01-01 test C 100 accepted
+
+  """
+
+test "a junction can't be retired" with scenarios {
+  input = """
+    2027-01-01 total M 400
+    2027-01-01 close
+    2027-01-02 retire J
+    2027-01-02 total M 300
+
+    """
+  output = """
+    2027-01-01 share B 100 via=M/J open=24:00 test=100 carry=+0.000
+    2027-01-01 share A 200 via=M open=24:00 test=200 carry=+0.000
+    2027-01-01 share C 100 via=M open=24:00 test=100 carry=+0.000
+    2027-01-01 close
+
+    """
+  problem = "line 11: 'J' is a junction, not a well"
+  with_tool(() => {
+    expect run_command("", input: old_field + input) == CommandResult {
+      exit_code: 1,
+      stdout: old_field + output,
+      stderr: "wellshare: {problem}\n",
+    }
+  })
+}
+
+test "a retirement can't be late" with scenarios {
+  input = """
+    2027-01-01 total M 400
+    2027-01-01 close
+    2027-01-02 late 2027-01-01T12:00 retire B
+    2027-01-02 total M 300
+
+    """
+  output = """
+    2027-01-01 share B 100 via=M/J open=24:00 test=100 carry=+0.000
+    2027-01-01 share A 200 via=M open=24:00 test=200 carry=+0.000
+    2027-01-01 share C 100 via=M open=24:00 test=100 carry=+0.000
+    2027-01-01 close
+
+    """
+  problem = "line 11: expected: DATE late LINE, where LINE is a test, shut, open, route or total line with its own date"
+  with_tool(() => {
+    expect run_command("--late 5", input: old_field + input) == CommandResult {
+      exit_code: 1,
+      stdout: old_field + output,
+      stderr: "wellshare: {problem}\n",
+    }
+  })
+}

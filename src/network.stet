@@ -28,6 +28,7 @@ pub type Network {
   nodes: List<Node> = [],
   ids: Map<Text, Id> = Map(),
   changed_today: Set<Id> = Set(),
+  pub readonly retired: Set<Text> = Set(),             // The wells that are shut for good.
   pub readonly clock: ProofOnly<Int> = proof_only(0),  // The time of the day's latest change.
 }
   claim 0 <= @clock < minutes_per_day
@@ -193,7 +194,7 @@ pub spec fn Network.has_taken(self, change: Change, start: Int, before: Network)
     :route(name, outlet) => @has_same_nodes(before)
       and @has_same_valves(before)
       and @has_piped(name, outlet, start, before)
-    :shut(name) => @has_same_nodes(before)
+    :shut(name) | :retire(name) => @has_same_nodes(before)
       and @has_set_open(name, false, start, before)
       and @has_same_pipes(before)
     :open(name) => @has_same_nodes(before)
@@ -216,7 +217,14 @@ pub fn Network.apply(edit self, change: Change, minute: Minute) {
     :add_well(name, outlet) => @add_piped(name, :well, outlet, minute)
     :route(name, outlet) => @reroute(@find(name), @find_outlet(outlet), minute)
     :shut(name) => @set_open(@find(name), false, minute)
-    :open(name) => @set_open(@find(name), true, minute)
+    :open(name) => {
+      if @retired.has(name) { fail bad_line("'{name}' is retired, so it can't be opened") }
+      @set_open(@find(name), true, minute)
+    }
+    :retire(well) => {
+      @set_open(@find_well(well), false, minute)
+      @retired.add(well)
+    }
   }
 }
 

@@ -44,6 +44,32 @@ test "shutting a junction stops the wells behind it, and opening it doesn't open
   expect network.behind("M") == "M(J(A=100) K(B=1440))"
 }
 
+test "a retired well is shut for good, whether it was open or shut" {
+  var network = field()
+  network.apply(:shut("B"), 50)
+  for well in ["A", "B"] { network.apply(:retire(well), 100) }
+  expect network.behind("M") == "M(J(A=100) K(B=50))"
+
+  network.start_next_day()
+  network.record_test("A", 5, :accepted)
+  network.apply(each<Change>(:shut("A"), :retire("A"), :route("A", "J"), :open("J")), 200)
+  expect network.apply(:open("A"), 300) fails entries.BadLine {
+    reason: "'A' is retired, so it can't be opened",
+  }
+
+  expect network.apply(:add_well("A", "M"), 300) fails entries.BadLine {
+    reason: "the name 'A' is already in use",
+  }
+
+  expect network.behind("M") == "M(J(A=0) K(B=0))"
+}
+
+test "only a well can be retired" {
+  expect refusal(:retire("J")) == "'J' is a junction, not a well"
+  expect refusal(:retire("M")) == "'M' is a meter, not a well"
+  expect refusal(:retire("X")) == "there's no well, junction or meter named 'X'"
+}
+
 test "a rerouted junction takes its wells' hours with it" {
   var network = field()
   network.apply(:route("J", "N"), 400)

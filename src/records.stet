@@ -11,6 +11,7 @@ type KeptChange =
   | route(name: Text, outlet: Text)
   | shut(name: Text)
   | open(name: Text)
+  | retire(well: Text)
 
 fn keep(change: Change) -> KeptChange {
   match change {
@@ -20,6 +21,7 @@ fn keep(change: Change) -> KeptChange {
     :route(name, outlet) => :route(name, outlet)
     :shut(name) => :shut(name)
     :open(name) => :open(name)
+    :retire(well) => :retire(well)
   }
 }
 
@@ -31,6 +33,7 @@ fn KeptChange.borrowed(self) -> Change {
     :route(name, outlet) => :route(name, outlet)
     :shut(name) => :shut(name)
     :open(name) => :open(name)
+    :retire(well) => :retire(well)
   }
 }
 
