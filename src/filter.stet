@@ -339,7 +339,13 @@ fn Filter.close_day<E>(edit self, print: fn(Str) fails E) {
 
   for (meter, total) in take traced {
     allocation = @carries.settle(meter, total)
-    writer = rows.Writer { date: today.date, carries: @carries, shows_junctions: @shows_junctions }
+    writer = rows.Writer {
+      date: today.date,
+      carries: @carries,
+      retired: @network.retired,
+      shows_junctions: @shows_junctions,
+    }
+
     writer.write(meter, allocation, print)
     if edit @history is some(history) {
       history.keep_total(Division { liters: total, tree: meter, allocation })

@@ -920,3 +920,187 @@ test "a retirement can't be late" with scenarios {
     }
   })
 }
+
+test "a retired well has no rows from that day on" with scenarios {
+  input = """
+    2027-01-01T12:00 shut B
+    2027-01-01 total M 350
+    2027-01-02 total M 300
+    2027-01-03T09:30 retire B  # plugged
+    2027-01-03 total M 100
+    2027-01-04 total M 100
+
+    """
+  output = """
+    2027-01-01T12:00 shut B
+    2027-01-01 share B 50 via=M/J open=12:00 test=100 carry=+0.000
+    2027-01-01 share A 200 via=M open=24:00 test=200 carry=+0.000
+    2027-01-01 share C 100 via=M open=24:00 test=100 carry=+0.000
+    2027-01-02 share B 0 via=M/J open=00:00 test=100 carry=+0.000
+    2027-01-02 share A 200 via=M open=24:00 test=200 carry=+0.000
+    2027-01-02 share C 100 via=M open=24:00 test=100 carry=+0.000
+    2027-01-03T09:30 retire B  # plugged
+    2027-01-03 share A 67 via=M open=24:00 test=200 carry=-0.333
+    2027-01-03 share C 33 via=M open=24:00 test=100 carry=+0.333
+    2027-01-04 share A 66 via=M open=24:00 test=200 carry=+0.333
+    2027-01-04 share C 34 via=M open=24:00 test=100 carry=-0.333
+
+    """
+  with_tool(() => {
+    expect run_command("", input: old_field + input) == CommandResult { stdout: old_field + output }
+  })
+}
+
+test "a junction with only retired wells keeps its subtotal, and opening it doesn't open them"
+    with scenarios {
+  input = """
+    2027-01-01 total M 400
+    2027-01-02 retire B
+    2027-01-02 shut J
+    2027-01-02 total M 300
+    2027-01-03 open J
+    2027-01-03 total M 330
+
+    """
+  output = """
+    2027-01-01 subtotal J 100 via=M
+    2027-01-01 share B 100 via=M/J open=24:00 test=100 carry=+0.000
+    2027-01-01 share A 200 via=M open=24:00 test=200 carry=+0.000
+    2027-01-01 share C 100 via=M open=24:00 test=100 carry=+0.000
+    2027-01-02 retire B
+    2027-01-02 shut J
+    2027-01-02 subtotal J 0 via=M
+    2027-01-02 share A 200 via=M open=24:00 test=200 carry=+0.000
+    2027-01-02 share C 100 via=M open=24:00 test=100 carry=+0.000
+    2027-01-03 open J
+    2027-01-03 subtotal J 0 via=M
+    2027-01-03 share A 220 via=M open=24:00 test=200 carry=+0.000
+    2027-01-03 share C 110 via=M open=24:00 test=100 carry=+0.000
+
+    """
+  with_tool(() => {
+    expect run_command("--junctions", input: old_field + input)
+      == CommandResult { stdout: old_field + output }
+  })
+}
+
+test "a meter with only retired wells has its total unallocated" with scenarios {
+  input = """
+    2027-01-01 total M 400
+    2027-01-02 retire A
+    2027-01-02 retire B
+    2027-01-02 retire C
+    2027-01-02 total M 25
+
+    """
+  output = """
+    2027-01-01 share B 100 via=M/J open=24:00 test=100 carry=+0.000
+    2027-01-01 share A 200 via=M open=24:00 test=200 carry=+0.000
+    2027-01-01 share C 100 via=M open=24:00 test=100 carry=+0.000
+    2027-01-02 retire A
+    2027-01-02 retire B
+    2027-01-02 retire C
+    2027-01-02 unallocated M 25
+
+    """
+  with_tool(() => {
+    expect run_command("", input: old_field + input) == CommandResult { stdout: old_field + output }
+  })
+}
+
+test "a retired well can't be opened, and no other line brings it back" with scenarios {
+  input = """
+    2027-01-01 retire B
+    2027-01-01 total M 300
+    2027-01-02 test B 900 accepted
+    2027-01-02 shut B
+    2027-01-02T06:00 route B M
+    2027-01-02T07:00 retire B
+    2027-01-02 total M 600
+    2027-01-03 total M 300
+    2027-01-03T08:00 open B
+
+    """
+  output = """
+    2027-01-01 retire B
+    2027-01-01 share A 200 via=M open=24:00 test=200 carry=+0.000
+    2027-01-01 share C 100 via=M open=24:00 test=100 carry=+0.000
+    2027-01-02 test B 900 accepted
+    2027-01-02 shut B
+    2027-01-02T06:00 route B M
+    2027-01-02T07:00 retire B
+    2027-01-02 share A 400 via=M open=24:00 test=200 carry=+0.000
+    2027-01-02 share C 200 via=M open=24:00 test=100 carry=+0.000
+
+    """
+  problem = "line 17: 'B' is retired, so it can't be opened"
+  with_tool(() => {
+    expect run_command("", input: old_field + input) == CommandResult {
+      exit_code: 1,
+      stdout: old_field + output,
+      stderr: "wellshare: {problem}\n",
+    }
+  })
+}
+
+test "a late total for the day of a retirement goes to the other wells" with scenarios {
+  input = """
+    2027-01-01 total M 400
+    2027-01-02 retire B
+    2027-01-02 total M 300
+    2027-01-03 late 2027-01-02 total M 330
+    2027-01-03 total M 300
+
+    """
+  output = """
+    2027-01-01 share B 100 via=M/J open=24:00 test=100 carry=+0.000
+    2027-01-01 share A 200 via=M open=24:00 test=200 carry=+0.000
+    2027-01-01 share C 100 via=M open=24:00 test=100 carry=+0.000
+    2027-01-02 retire B
+    2027-01-02 share A 200 via=M open=24:00 test=200 carry=+0.000
+    2027-01-02 share C 100 via=M open=24:00 test=100 carry=+0.000
+    2027-01-03 late 2027-01-02 total M 330
+    2027-01-03 adjust 2027-01-02 share A +20 via=M now=220
+    2027-01-03 adjust 2027-01-02 share C +10 via=M now=110
+    2027-01-03 share A 200 via=M open=24:00 test=200 carry=+0.000
+    2027-01-03 share C 100 via=M open=24:00 test=100 carry=+0.000
+
+    """
+  with_tool(() => {
+    expect run_command("--late 5", input: old_field + input)
+      == CommandResult { stdout: old_field + output }
+  })
+}
+
+test "a well that flowed before it was retired has a last row for those liters" with scenarios {
+  changes = "2027-01-01T12:00 retire B\n2027-01-01T18:00 route B M\n"
+  totals = "2027-01-01 total M 350\n2027-01-02 total M 300\n"
+  output = """
+    2027-01-01 share B 50 via=M/J open=12:00 test=100 carry=+0.000
+    2027-01-01 share A 200 via=M open=24:00 test=200 carry=+0.000
+    2027-01-01 share C 100 via=M open=24:00 test=100 carry=+0.000
+    2027-01-02 share A 200 via=M open=24:00 test=200 carry=+0.000
+    2027-01-02 share C 100 via=M open=24:00 test=100 carry=+0.000
+
+    """
+  with_tool(() => {
+    expect run_command("", input: old_field + changes + totals)
+      == CommandResult { stdout: old_field + changes + output }
+  })
+}
+
+test "a retired well that flowed but gets no liters has no row" with scenarios {
+  setup = "{old_field}2027-01-01T00:01 retire B\n"
+  output = """
+    2027-01-01 share A 200 via=M open=24:00 test=200 carry=-0.046
+    2027-01-01 share C 100 via=M open=24:00 test=100 carry=-0.023
+
+    """
+  alone = "{field}2027-01-01T12:00 retire A\n"
+  with_tool(() => {
+    expect run_command("", input: "{setup}2027-01-01 total M 300\n")
+      == CommandResult { stdout: setup + output }
+    expect run_command("", input: "{alone}2027-01-01 total M 0\n")
+      == CommandResult { stdout: alone }
+  })
+}

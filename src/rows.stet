@@ -4,13 +4,18 @@ import ./branches { Branch }
 import ./sharing { Allocation, Carries, Share, billion }
 
 // What all the rows of one total have in common.
-pub data Writer { date: time.Date, carries: read Carries, shows_junctions: Bool }
+pub data Writer {
+  date: time.Date,
+  carries: read Carries,
+  retired: read Set<Text>,
+  shows_junctions: Bool,
+}
 
 pub fn Writer.write<E>(self, meter: Branch, allocation: Allocation, print: fn(Str) fails E) {
   var path = copy meter.name
   @write_inlets(edit path, meter, allocation.share, print)
 
-  // Even a total of zero gets this row, so that every total leaves a row behind.
+  // Even a total of zero gets this row, which says that no well was open.
   if meter.open_minutes == 0 {
     print("{@date} unallocated {meter.name} {allocation.unallocated}")
   }
@@ -39,6 +44,9 @@ fn Writer.write_inlets<E>(
         path.truncate(size)
       }
       :well(rate) => {
+        // A well may have flowed on the day of its retirement, and the rows have to add up.
+        if inlet_share.liters == 0 and @retired.has(inlet.name) { continue }
+
         open = hours_and_minutes(Int(inlet.open_minutes))
         tested = if rate is some(liters) { "{liters}" } else { "none" }
         carry = signed_liters(@carries.of(inlet.name))
