@@ -22,6 +22,7 @@ pub type History {
   past: List<PastDay> = [],        // Oldest first. A day with no lines is left out.
   today: Record = Record.new(),
   added: Map<Text, (time.Date, Minute)> = Map(),
+  retired: Map<Text, (time.Date, Minute)> = Map(),  // By each well's first such line.
   corrected_from: time.Date? = none,  // The earliest day that today's late lines are about.
 }
 
@@ -43,6 +44,7 @@ pub fn History.keep_change(edit self, change: Change, date: time.Date, minute: M
     @added[name] = (date, minute)
   }
 
+  if change is :retire(well) and not @retired.has(well) { @retired[well] = (date, minute) }
   @today.add_change(change, minute)
 }
 
@@ -96,6 +98,7 @@ pub fn History.correct(
       if change is :shut(name) | :open(name) {
         _ = network.find(name)
         @check_added(name, then, minute)
+        if change is :open(_) { @check_not_retired(name, then, minute) }
       } else {
         @update(edit network)
         if network.could_be_too_deep() { @check_depths(then, date) }
@@ -125,6 +128,14 @@ fn History.check_added(self, name: Str, date: time.Date, minute: Minute) {
   (added_on, added_at) = @added[name]
   if (added_on, added_at) > (date, minute) {
     fail bad_line("'{name}' wasn't added until {added_on}T{rows.hours_and_minutes(added_at)}")
+  }
+}
+
+fn History.check_not_retired(self, name: Str, date: time.Date, minute: Minute) {
+  (retired_on, retired_at) = @retired.get(name) else return
+  if (retired_on, retired_at) <= (date, minute) {
+    when = "{retired_on}T{rows.hours_and_minutes(retired_at)}"
+    fail bad_line("'{name}' was retired at {when}, so it can't be opened from then on")
   }
 }
 

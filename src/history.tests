@@ -243,3 +243,46 @@ test "a total that's affected is divided by the carries as they now stand" {
     "2027-01-04 adjust 2027-01-02 share B +1 via=M now=1",
   ]
 }
+
+// B is shut from the start, and retired at 06:00 on the second day and again on the third.
+const plugged: List<Text> = [
+  "2027-01-01 test A 10 accepted",
+  "2027-01-01 shut B",
+  "2027-01-02T06:00 retire B",
+  "2027-01-02 total M 10",
+  "2027-01-03T12:00 retire B",
+  "2027-01-03 total M 10",
+]
+
+fn adjusted_plugged(line: Str, late: Reach = 7) -> List<Text> {
+  adjusted_pair(plugged.map(text => text[..]) + [line], late)
+}
+
+const was_retired = "'B' was retired at 2027-01-02T06:00, so it can't be opened from then on"
+
+test "a late opening is refused from the minute of a well's first retirement" {
+  when = each("2027-01-02T06:00", "2027-01-02T06:01", "2027-01-03", "2027-01-03T12:00")
+  expect adjusted_plugged("2027-01-04 late {when} open B") == [was_retired]
+}
+
+test "a retirement that's out of reach still bars a late opening" {
+  expect adjusted_plugged("2028-01-02 late 2028-01-01 open B", late: 1) == [was_retired]
+}
+
+test "an earlier late opening lasts until the retirement, and the well's figure is adjusted" {
+  expect adjusted_plugged("2027-01-04 late 2027-01-02 open B")
+    == a_gets(8, was: 10, "2027-01-04", "2027-01-02")
+  expect adjusted_plugged("2027-01-04 late 2027-01-02T05:59 open B").is_empty()
+}
+
+test "no other late line brings a retired well back" {
+  line = each("shut B", "route B M", "route B N", "test B 90 accepted", "open M")
+  expect adjusted_plugged("2027-01-04 late 2027-01-03 {line}").is_empty()
+}
+
+test "a plugging that's reported late takes back the well's liters, though it's now retired" {
+  (shut, retire) = ("2027-01-02 late 2027-01-01T06:00 shut B", "2027-01-02 retire B")
+  (first, second) = each((shut, retire), (retire, shut))
+  expect adjusted_pair(["2027-01-01 test A 10 accepted", first, second])
+    == a_gets(8, was: 5, "2027-01-02", "2027-01-01")
+}

@@ -1104,3 +1104,33 @@ test "a retired well that flowed but gets no liters has no row" with scenarios {
       == CommandResult { stdout: alone }
   })
 }
+
+test "a late opening at the minute of a retirement is refused" with scenarios {
+  input = """
+    2027-01-01 shut B
+    2027-01-01 total M 300
+    2027-01-02T10:00 retire B
+    2027-01-02 total M 300
+    2027-01-03 late 2027-01-02T10:00 open B
+    2027-01-03 total M 300
+
+    """
+  output = """
+    2027-01-01 shut B
+    2027-01-01 share B 0 via=M/J open=00:00 test=100 carry=+0.000
+    2027-01-01 share A 200 via=M open=24:00 test=200 carry=+0.000
+    2027-01-01 share C 100 via=M open=24:00 test=100 carry=+0.000
+    2027-01-02T10:00 retire B
+    2027-01-02 share A 200 via=M open=24:00 test=200 carry=+0.000
+    2027-01-02 share C 100 via=M open=24:00 test=100 carry=+0.000
+
+    """
+  problem = "line 13: 'B' was retired at 2027-01-02T10:00, so it can't be opened from then on"
+  with_tool(() => {
+    expect run_command("--late 5", input: old_field + input) == CommandResult {
+      exit_code: 1,
+      stdout: old_field + output,
+      stderr: "wellshare: {problem}\n",
+    }
+  })
+}
