@@ -18,6 +18,7 @@ type Step =
   | wait(Hours, PartOfHour)
   | shut(Valve)
   | open(Valve)
+  | retire(Well)
   | pipe(Source, Outlet)
   | test(Well, Volume, is_accepted: Bool)
   | total(Meter, Volume)
@@ -45,6 +46,7 @@ type Fact =
   | route(name: Text, outlet: Text)
   | shut(name: Text)
   | open(name: Text)
+  | retire(well: Text)
   | test(well: Text, rate: Int)
   | total(meter: Text, liters: Int)
 
@@ -82,6 +84,7 @@ type Model {
   added: List<Text> = [],
   outlets: Map<Text, Text> = Map(),
   shut: Set<Text> = Set(),
+  retired: Set<Text> = Set(),
   rates: Map<Text, Int> = Map(),
   day: Int = 0,
   minute: Int = 0,
@@ -110,7 +113,13 @@ fn Model.follow(edit self, fact: Fact) -> Bool {
       @outlets[name] = outlet
     }
     :shut(name) if @added.has(name) => @shut.add(name)
-    :open(name) if @added.has(name) => @shut.retain(other => other != name)
+    :open(name) if @added.has(name) and not @retired.has(name) => {
+      @shut.retain(other => other != name)
+    }
+    :retire(well) if @added.has(well) => {
+      @shut.add(well)
+      @retired.add(well)
+    }
     :test(well, rate) if @added.has(well) => @rates[well] = rate
     :total(meter, liters) if @added.has(meter) and not @totals.has(meter) => @totals[meter] = liters
     else => return false
@@ -240,9 +249,19 @@ fn Model.open_ways(self, meter: Str) -> Map<Text, (Int, Int?)> {
 
 fn Model.check_total(edit self, meter: Str, total: Int, all_rows: [Row]) {
   found = all_rows.filter(row => is_behind(row.way(), meter))
-  expect found.filter(row => row.kind != "unallocated").map(row => row.way()) == @ways_to(meter)
+  expect found.all(row => row.liters > 0 or not @retired.has(row.name))
 
-  booking = @check_figures(meter, total, found)
+  // A retired well's way that has no row counts as zero.
+  var figures = found.filter(row => row.kind != "unallocated")
+  for at, way in @ways_to(meter) {
+    if @retired.has(last_name(way)) and not found.any(row => row.way() == way) {
+      figures.insert(at, row_for(way, 0))
+    }
+  }
+
+  expect figures.map(row => row.way()) == @ways_to(meter)
+
+  booking = @check_figures(meter, total, figures + found.filter(row => row.kind == "unallocated"))
   @bookings[(@day, "{meter}")] = booking
   for row in found.filter(row => row.kind == "share") {
     expect row.details["open"] == clock(@minutes_open[row.way()])
@@ -378,16 +397,13 @@ fn Model.adjusted_figures(self, meter: Str, last: Booking, printed: [Text]) -> L
 
   standing = @ways_to(meter) + if @open_ways(meter).is_empty() { ["{meter}"] } else { [] }
   expect figures.all((way, liters) => liters == 0 or standing.has(way))
-  standing.map(way => {
-    var details = Map<Text, Text>()
-    if way.cut_last('/') is (via, some(_)) { details["via"] = via }
-    Row {
-      kind: kind_of(last_name(way)),
-      name: last_name(way),
-      liters: figures.get(way) else 0,
-      details,
-    }
-  })
+  standing.map(way => row_for(way, figures.get(way) else 0))
+}
+
+fn row_for(way: Str, liters: Int) -> Row {
+  var details = Map<Text, Text>()
+  if way.cut_last('/') is (via, some(_)) { details["via"] = via }
+  Row { kind: kind_of(last_name(way)), name: last_name(way), liters, details }
 }
 
 fn kind_of(name: Str) -> Str {
@@ -497,6 +513,13 @@ fn Model.give_late(edit self, days_ago: Int, minute: Int, step: LateStep, edit f
   ended.expect_refused(line)
 }
 
+// The meter's total is zero, and it has only retired wells, of which one was open for a while.
+fn Model.has_no_rows(self, meter: Str) -> Bool {
+  @totals[meter] == 0
+    and @ways_to(meter).all(way => @retired.has(last_name(way)))
+    and not @open_ways(meter).is_empty()
+}
+
 // Ends the day with `line`, which has to come out after the day's rows.
 fn Model.end_day(edit self, line: Str, days_later: Int, edit filter: Filter) {
   @run_until(24 * 60)
@@ -508,7 +531,7 @@ fn Model.end_day(edit self, line: Str, days_later: Int, edit filter: Filter) {
   found = printed[if @takes_late { adjustments.size } else { 0 }..].map(text => read_row(text))
   var meters = found.map(row => "{row.way().cut('/').0}")
   meters.dedup()
-  expect meters == @totals.keys()
+  expect meters == @totals.keys().filter(meter => not @has_no_rows(meter))
   for meter, total in copy @totals { @check_total(meter, total, found) }
 
   @day += days_later
@@ -526,6 +549,11 @@ fn Model.take_step(edit self, step: Step, edit filter: Filter) {
       line = "{@now()} {if step is :shut(_) { "shut" } else { "open" }} {name}"
       fact: Fact = if step is :shut(_) { :shut(name) } else { :open(name) }
       if not @note(fact) { return filter.expect_refused(line) }
+      filter.expect_copied(line)
+    }
+    :retire(well) => {
+      line = "{@now()} retire {well.name}"
+      if not @note(:retire(well.name)) { return filter.expect_refused(line) }
       filter.expect_copied(line)
     }
     :pipe(source, outlet) => @pipe(source.label(), outlet, edit filter)
@@ -637,6 +665,22 @@ test "the rows and adjustments agree with the model while half the lines are lat
   })
 
   check_against_model(steps, takes_late: true)
+}
+
+test "the rows and adjustments agree with the model while wells are being retired" (seed: u64) {
+  set_time_limit(120s)
+  var rng = random.new(seed)
+  steps = List.filled_by(120, _ => {
+    well = Well.all[rng.below(Well.all.size)]
+    match rng.below(20) {
+      0 => Step.retire(well)
+      1..=2 => :late(1 + rng.below(reach), rng.below(4) * 6, 0, :open(:source(:well(well))))
+      3..=6 => late_step(edit rng, top_rate: 11)
+      else => busy_step(edit rng, top_rate: 11)
+    }
+  })
+
+  for takes_late in [false, true] { check_against_model(steps, takes_late) }
 }
 
 const every_kind_of_line = """
