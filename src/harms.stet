@@ -1,6 +1,6 @@
 // What must never happen to a well or to a total, from the network's record of a day to the shares.
 import ./branches
-import ./entries { Liters, minutes_per_day }
+import ./entries { Liters, Minute, minutes_per_day }
 import ./network { Id, Network }
 import ./sharing { Carries, allocate, has_nothing }
 
@@ -24,6 +24,21 @@ pub proof fn shut_well_gets_nothing(
   prove every minute in 0..minutes_per_day { not field.flows(well, meter, minute) } by {
     network.shut_well_never_flows(field, well, meter, minute)
   }
+}
+
+// A retired well's oil reaches no place from the minute of its retirement on.
+pub proof fn retired_well_never_flows(
+  field: Network,
+  name: Str,
+  well: Id,
+  start: Minute,
+  place: Id,
+  minute: Minute,
+) {
+  require field.id_of(name) == well and field.is_plugged(name, start) and minute >= start
+  claim not field.flows(well, place, minute)
+
+  network.shut_well_never_flows(field, well, place, minute)
 }
 
 // One minute of one well's oil is enough to have all of a total shared, and without it none is.

@@ -64,6 +64,14 @@ pub type Network {
     }
   }
 
+  // A retired well isn't open.
+  claim every name in @retired {
+    @ids.get(name) is some(id)
+      and @node(id) is some(node)
+      and node.kind is :well
+      and not node.is_open
+  }
+
   // From the latest change on, and all day for a node that hasn't changed, it's as it is now.
   claim every id: Id {
     every minute in 0..minutes_per_day {
@@ -113,6 +121,13 @@ pub spec fn Network.is_open_at(self, id: Id, minute: Int) -> Bool {
 pub spec fn Network.is_piped(self, id: Id, outlet: Id, minute: Int) -> Bool {
   opaque
   @node(outlet) is some(node) and node.inlets_today.get(id) is some(joined) and joined.has(minute)
+}
+
+// The well is retired, and is shut in every minute from `start` to midnight.
+pub spec fn Network.is_plugged(self, well: Str, start: Int) -> Bool {
+  @retired.has(well)
+    and @ids.get(well) is some(id)
+    and every minute in 0..minutes_per_day { minute < start or not @is_open_at(id, minute) }
 }
 
 // The same names stand for the same wells, junctions and meters, with the same tests.
@@ -211,6 +226,20 @@ pub fn Network.apply(edit self, change: Change, minute: Minute) {
   claim if fails { identical(self, old self) }
   claim if succeeds { @has_taken(change, minute, old self) }
 
+  // Only its own line retires a well, and no change brings one back, even for a minute.
+  claim if succeeds {
+    every well: Text {
+      @retired.has(well) == ((old @retired).has(well) or change == :retire(well))
+    }
+  }
+
+  claim if succeeds and change is :retire(well) { @is_plugged(well, minute) }
+  claim every well: Text {
+    every start in 0..minutes_per_day {
+      if (old self).is_plugged(well, start) { @is_plugged(well, start) }
+    }
+  }
+
   match change {
     :add_meter(name) => _ = @add(name, :meter)
     :add_junction(name, outlet) => @add_piped(name, :junction, outlet, minute)
@@ -281,6 +310,7 @@ pub spec fn Network.is_day_after(self, before: Network) -> Bool {
 pub fn Network.start_next_day(edit self) {
   claim @clock == 0
   claim @has_same_nodes(old self)
+  claim every well in old @retired { @is_plugged(well, 0) }
 
   // The new day is all as the last minute of the old one was.
   claim every id: Id {
@@ -562,6 +592,7 @@ fn Network.pipe(edit self, id: Id, outlet: Id, minute: Minute) {
 
 fn Network.set_open(edit self, id: Id, is_open: Bool, minute: Minute) {
   proved require minute >= @clock
+  proved require if is_open { @node(id) is some(node) and not @retired.has(node.name) }
   claim @clock == minute and @has_same_nodes(old self) and @has_same_pipes(old self)
   claim @node(id) is some(node) and @has_set_open(node.name, is_open, minute, old self)
 

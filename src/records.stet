@@ -89,9 +89,21 @@ pub fn Record.set_total(edit self, meter: Str, liters: Liters) {
 pub fn Record.replay(self, edit network: Network) {
   claim network.clock <= @clock()
 
+  // Whatever late lines have put in the day, a well is shut from its retirement on.
+  claim every well in (old network).retired { network.is_plugged(well, 0) }
+  claim if succeeds {
+    every timed in @changes {
+      if timed.change is :retire(well) { network.is_plugged(well, timed.minute) }
+    }
+  }
+
   network.start_next_day()
   for at, timed in @changes {
     invariant network.clock <= if at == 0 { 0 } else { @changes[at - 1].minute }
+    invariant every well in (old network).retired { network.is_plugged(well, 0) }
+    invariant every done in @changes[..at] {
+      if done.change is :retire(well) { network.is_plugged(well, done.minute) }
+    }
 
     network.apply(timed.change.borrowed(), timed.minute)
   }
