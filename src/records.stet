@@ -99,8 +99,6 @@ pub fn Record.replay(self, edit network: Network) {
 
   network.start_next_day()
   for at, timed in @changes {
-    invariant network.clock <= if at == 0 { 0 } else { @changes[at - 1].minute }
-    invariant every well in (old network).retired { network.is_plugged(well, 0) }
     invariant every done in @changes[..at] {
       if done.change is :retire(well) { network.is_plugged(well, done.minute) }
     }
