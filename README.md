@@ -50,6 +50,7 @@ Each total is replaced by rows, and every other line is copied through. To see j
 | `DATE well NAME OUTLET` | Adds a well, which is open from then on. |
 | `DATE route NAME OUTLET` | Pipes a well or a junction somewhere else. |
 | `DATE shut NAME`, `DATE open NAME` | Shuts or opens a well. Shutting a junction or a meter stops all the wells behind it. |
+| `DATE retire WELL` | Shuts a well for good, and ends its rows. See [Retired wells](#retired-wells). |
 | `DATE test WELL LITERS_PER_DAY accepted` | Records a test. With `rejected`, it changes nothing. |
 | `DATE total METER LITERS` | Gives the meter's volume for that whole day. |
 | `DATE close` | Closes the day now, so that a live feed needn't wait for tomorrow's first line. |
@@ -146,6 +147,27 @@ DATE is the closing day, THEN the corrected one, and `now` the new figure. CHANG
 that's absent before or after counts as zero. Within a total, these come in the order of ordinary
 rows, with unallocated last. Subtotals need `--junctions`.
 
+## Retired wells
+
+`DATE retire WELL` takes a plugged well off the books. It may have a time, and shuts the well from
+that minute, whether it was open or already shut. Only a well can be retired.
+
+From that day on the well has no rows, except where the liters wouldn't add up without them:
+
+- If it flowed earlier that day, it has a last row for its share, unless that comes to zero liters.
+- If a late line changes its share of a day on which it flowed, it has an adjustment.
+
+All the other rows and adjustments are just what they'd be if the well had only been shut. So a
+junction with only retired wells keeps its subtotal of zero, and a meter with only retired wells has
+its total unallocated, on any day when none of them flowed.
+
+An `open` of a retired well is a bad line, and so is a late one that's dated at or after the minute
+of its retirement. An earlier late `open` lasts until that minute at most. A `test`, `shut`, `route`
+or second `retire` is taken and doesn't bring the well back, and its name stays taken.
+
+`retire` can't be late. For a plugging that's reported late, send a late `shut` and retire the well
+today.
+
 ## What's proved and what's tested
 
 Proved, about a line as it's read:
@@ -168,6 +190,13 @@ Proved, about the network and its hours, apart from what late lines do to them:
 - Nor does a well whose last accepted test is zero, at a meter where any well was open that has a
   higher test or none.
 - The whole total is unallocated if no well had such a minute, and none of it otherwise.
+
+Proved, about a retired well:
+
+- Its `retire` line shuts it from that minute, and changes no other hours, pipes or tests.
+- No change that follows opens it for any minute from then on, that day or later, so none of its oil
+  reaches a meter. That also holds when a day's kept lines are gone through again, whatever late
+  lines are among them. That the `retire` line is among those kept is only tested.
 
 Proved, about dividing any total with any carries:
 
@@ -209,6 +238,8 @@ Only tested:
 - That every total that's affected is divided again, and that one isn't affected by a change to a
   well that was shut all day.
 - That a day's rows plus its adjustments come to its new figures, and the order of the adjustments.
+- Which of a retired well's rows are left out, that a late `open` of one is refused as it comes, and
+  that all the other rows and adjustments are as if it had only been shut.
 - Parsing, and which other lines and days are refused, including a routing that would make a loop.
   The proofs would still hold if a good line were refused.
 - Which junctions each row is put behind, and how a rerouted well's minutes are split among its rows.
@@ -221,6 +252,7 @@ who gets each spare liter. With late lines, the model works each past day out af
 corrected record, and holds its rows plus its adjustments to the same rules. Other tests cut a feed
 off at every byte of a line, and put a CR at every place in one. Others build up carries of three and
 five liters, and see repayment follow. No limit on a carry is proved, and nor is how soon it's repaid.
+A script retires half of 10,000 wells, and compares the output with that for shutting them.
 
 Overflow, indexes and the depth of the network are checked at run time. The proofs don't rule out a
 panic or a run that never ends.
@@ -228,7 +260,8 @@ panic or a run that never ends.
 A year of 10,000 wells takes about 5 seconds and 13 MB. Memory grows with the network, by about 1 KB
 a well, and not with the length of the stream. Closing a day takes about 300 bytes for each of its
 rows and subtotals, and a rerouted junction repeats all that's behind it for each way that it took.
-So moving 2,000 wells to a new header every minute of a day takes 850 MB.
+So moving 2,000 wells to a new header every minute of a day takes 850 MB. A retired well takes about
+as much time and memory as a shut one.
 
 With `--late`, the lines and shares of the last DAYS days are kept too, at about 250 bytes a row.
 5,000 wells with `--late 60` take about 90 MB, however long the stream is. A day with 200 late tests,

@@ -19,12 +19,17 @@ import ./rows
 //     DATE route NAME OUTLET
 //     DATE shut NAME
 //     DATE open NAME
+//     DATE retire WELL
 //     DATE test WELL LITERS_PER_DAY accepted|rejected
 //     DATE total METER LITERS
 //     DATE close
 //     DATE late LINE
 //
 // A DATE is 2027-01-31 or, except for total, close and late, 2027-01-31T06:30.
+//
+// A retired well is shut for good, and an open of it from that minute on is a bad line. From that
+// day on it's only named where the liters wouldn't add up otherwise: in a share of what flowed
+// before it was retired, or in an adjustment to one.
 //
 // A late line needs --late, and corrects a closed day. Its DATE is the current day, and its LINE is
 // a test, shut, open, route or total line from 1 to DAYS days earlier. A change lasts until a later

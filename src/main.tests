@@ -239,6 +239,7 @@ test "the command line" with scenarios {
     expect run_command("x")
       == CommandResult { exit_code: 2, stderr: "wellshare: \"x\": no such file or folder\n" }
     expect run_command("--help").stdout.contains("DATE total METER LITERS")
+    expect run_command("--help").stdout.contains("DATE retire WELL")
     for words in ["--late DAYS", "DATE late LINE", "DATE adjust THEN share WELL CHANGE"] {
       expect run_command("--help").stdout.contains(words)
     }
