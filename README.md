@@ -178,25 +178,31 @@ Proved, about a line as it's read:
 The other proofs begin at a line that has been parsed, and end where a total's shares are handed over
 to be printed.
 
-Proved, about the network and its hours, apart from what late lines do to them:
+They have one gap in the middle. A late line has the whole network rebuilt from the lines that were
+kept, and later days carry on from the result. That rebuilding is only tested. So once a stream has
+had a late line, it's only tested that the hours, pipes, tests and retirements match its lines, even
+for wells that no late line names. The proofs about dividing a total hold either way.
+
+Proved, about the network and its hours:
 
 - A shutdown, an opening, a rerouting or an addition takes effect from the date and minute on its
   line, and changes nothing else. An accepted test replaces its well's last one, and a rejected one
   does nothing. A new day starts with things as they were in the last minute of the day before.
-- Over all its rows at a meter, a well has exactly the minutes in which it was piped to that meter
-  with nothing shut on the way. So rerouting loses none of those and counts none twice, even at
-  another meter. Each row has the well's last accepted test.
+- The hours on a well's rows at a meter add up to exactly the time that it flowed there, with nothing
+  shut on the way. So rerouting loses no minute and counts none twice, even at another meter. Each
+  row has the well's last accepted test.
 - A well that was shut all day gets nothing, whatever it's owed.
 - Nor does a well whose last accepted test is zero, at a meter where any well was open that has a
   higher test or none.
-- The whole total is unallocated if no well had such a minute, and none of it otherwise.
+- The whole total is unallocated if no well flowed to its meter that day, and none of it otherwise.
 
 Proved, about a retired well:
 
 - Its `retire` line shuts it from that minute, and changes no other hours, pipes or tests.
-- No change that follows opens it for any minute from then on, that day or later, so none of its oil
-  reaches a meter. That also holds when a day's kept lines are gone through again, whatever late
-  lines are among them. That the `retire` line is among those kept is only tested.
+- No ordinary line opens it again, that day or later, so from that minute none of its oil reaches a
+  meter.
+- No late line does either, as long as the rebuilding includes the `retire` line. That it does
+  include it is only tested.
 
 Proved, about dividing any total with any carries:
 
@@ -224,22 +230,22 @@ Proved, about closing a day:
 Proved, about late lines:
 
 - One is only taken if it's dated 1 to DAYS days back.
-- A past total is only divided again if it's new, or if its liters or what's traced behind its meter
-  have changed.
-- It's divided just as any total is, so the rules for shares above hold for its new figures, by the
-  hours and tests that were traced for it.
-- It's divided by carries from which its last remainders have been taken back exactly, and its new
+- A past total is only divided again if it's new, or if its liters have changed, or the wells, pipes,
+  hours or tests behind its meter.
+- It's divided just as any total is, so the rules for dividing hold for its new figures. That it's
+  given the corrected liters, and the wells of its own meter and day, is only tested.
+- The remainders that were kept with it are first taken back from the carries exactly, and its new
   ones are added once. That holds however often it's corrected.
 
 Only tested:
 
-- Keeping each day's lines and shares for DAYS days, what each late line does to them, and working
-  out each day's network from them, including the current day's.
+- Keeping each day's lines, shares and remainders for DAYS days, and what each late line does to them.
 - That every total that's affected is divided again, and that one isn't affected by a change to a
   well that was shut all day.
 - That a day's rows plus its adjustments come to its new figures, and the order of the adjustments.
-- Which of a retired well's rows are left out, that a late `open` of one is refused as it comes, and
-  that all the other rows and adjustments are as if it had only been shut.
+- That only a retired well's rows of zero are left out, so that the printed rows still add up.
+- That a late `open` from the minute of a retirement on is refused as it comes, and that all the
+  other rows and adjustments are as if the well had only been shut.
 - Parsing, and which other lines and days are refused, including a routing that would make a loop.
   The proofs would still hold if a good line were refused.
 - Which junctions each row is put behind, and how a rerouted well's minutes are split among its rows.
