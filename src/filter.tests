@@ -38,7 +38,7 @@ type LateStep =
   | test(Well, Volume, is_accepted: Bool)
   | total(Meter, Volume)
 
-// A line of the record. Rejected tests aren't in it.
+// A line of the record. Rejections aren't in it, and nor are the tests that they struck out.
 data Line { day: Int, minute: Int, fact: Fact }
 
 type Fact =
@@ -133,6 +133,16 @@ fn Model.note(edit self, fact: Fact) -> Bool {
   if not @follow(fact) { return false }
   @record.push(Line { day: @day, minute: @minute, fact })
   true
+}
+
+// Leaves the tests as if none of today's so far had given the well this rate.
+fn Model.strike(edit self, well: Str, rate: Int) {
+  today = @day
+  @record.retain(line => line.day != today or line.fact != :test(well, rate))
+  @rates = Map()
+  for line in @record {
+    if line.fact is :test(tested, liters) { @rates[tested] = liters }
+  }
 }
 
 // The model at a time, worked out from a record alone. It's none if that has a bad line by then.
@@ -561,7 +571,7 @@ fn Model.take_step(edit self, step: Step, edit filter: Filter) {
       verdict = if is_accepted { "accepted" } else { "rejected" }
       line = "{@now()} test {well.name} {rate} {verdict}"
       if not @added.has(well.name) { return filter.expect_refused(line) }
-      if is_accepted { expect @note(:test(well.name, rate)) }
+      if is_accepted { expect @note(:test(well.name, rate)) } else { @strike(well.name, rate) }
       filter.expect_copied(line)
     }
     :total(meter, liters) => @give_total(meter.name, liters, edit filter)
@@ -677,6 +687,23 @@ test "the rows and adjustments agree with the model while wells are being retire
       1..=2 => :late(1 + rng.below(reach), rng.below(4) * 6, 0, :open(:source(:well(well))))
       3..=6 => late_step(edit rng, top_rate: 11)
       else => busy_step(edit rng, top_rate: 11)
+    }
+  })
+
+  for takes_late in [false, true] { check_against_model(steps, takes_late) }
+}
+
+// With so few wells and rates, most rejections match a test, and many match several.
+test "the rows and adjustments agree with the model while tests are being struck out" (seed: u64) {
+  set_time_limit(120s)
+  var rng = random.new(seed)
+  steps = List.filled_by(120, _ => {
+    (well, rate, is_accepted) = (Well.all[rng.below(2)], rng.below(3), rng.below(2) == 0)
+    match rng.below(10) {
+      0..=5 => Step.test(well, rate, is_accepted)
+      6..=7 => :late(1 + rng.below(reach), 0, 0, :test(well, rate, is_accepted))
+      8 => :end_day(rng.below(30), none)
+      else => late_step(edit rng, top_rate: 2)
     }
   })
 
