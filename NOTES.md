@@ -27,12 +27,13 @@ for now they're printed, and only its rows of zero liters are left out.
     included.
 13. Every other well's rows and adjustments are just what they'd be if a retired well had only been
     shut at that minute.
+14. Once a test is struck out, no total is divided by it. No late line brings it back.
 
 ## Other rules
 - Every day has 24 hours. There are no time zones or clock changes.
 - A meter can't feed another. It ends its network, and a line that pipes one onward is refused.
 - An untested well gets nothing beside an open well that tested above zero, even one that was open
-  for just a minute. A well with only rejected tests is untested, and its row says `test=none`.
+  for just a minute. A well with no test that stands is untested, and its row says `test=none`.
 - A test counts for the whole of the day on which it's accepted, even at 23:59. A day that has
   closed is restated only by late lines, and only as adjustments.
 - A total covers only its own date. A meter with no total on a day gets no rows for it, and its
@@ -62,6 +63,7 @@ for now they're printed, and only its rows of zero liters are left out.
   that parses, so it closes the day before its own DATE.
 - A late test or total can be for any day on which its well or meter was added by midnight. A late
   test's time has to be a real one, and is otherwise ignored, even if the well was added after it.
+- A late `test … accepted` with a struck test's date and rate is a new test, and stands.
 - A late rejection strikes out late tests too. The well goes back to its last test that still
   stands, however old, or to none.
 - A late line that puts a closed day's total behind more than 4,096 levels is refused as it comes.

@@ -51,7 +51,8 @@ Each total is replaced by rows, and every other line is copied through. To see j
 | `DATE route NAME OUTLET` | Pipes a well or a junction somewhere else. |
 | `DATE shut NAME`, `DATE open NAME` | Shuts or opens a well. Shutting a junction or a meter stops all the wells behind it. |
 | `DATE retire WELL` | Shuts a well for good, and ends its rows. See [Retired wells](#retired-wells). |
-| `DATE test WELL LITERS_PER_DAY accepted` | Records a test. With `rejected`, it changes nothing. |
+| `DATE test WELL LITERS_PER_DAY accepted` | Records a test. |
+| `DATE test WELL LITERS_PER_DAY rejected` | Strikes out that well's accepted tests of that date and rate that came before it, if there are any. |
 | `DATE total METER LITERS` | Gives the meter's volume for that whole day. |
 | `DATE close` | Closes the day now, so that a live feed needn't wait for tomorrow's first line. |
 | `DATE late LINE` | Corrects a closed day, with `--late`. See [Late lines](#late-lines). |
@@ -87,6 +88,10 @@ that meter for at least a minute that day.
 So an untested well gets nothing beside an open well that tested above zero. Enter a new well's
 expected rate as an accepted test, until it has a real one.
 
+A test that's struck out is never used. For that whole day the well goes back to its last test that
+still stands, late ones included, or to none. A test that's accepted after the rejection stands. To
+strike out an earlier day's test, send a [late line](#late-lines).
+
 Each share is rounded up or down, and spare liters go to the wells that are owed most. Nothing is
 saved between runs, so to keep the carries, run the stream from its start.
 
@@ -120,7 +125,7 @@ left it:
 |-|-|
 | `shut`, `open` or `route` | Goes after all changes at or before its minute, and lasts until a later change undoes it, perhaps into today. |
 | `test … accepted` | Goes after its day's other tests, whatever its time, and holds until the well's next. |
-| `test … rejected` | Strikes out that well's accepted tests of that date and rate. It's a bad line if there are none. |
+| `test … rejected` | Strikes out that well's accepted tests of that date and rate. It's a bad line if none still stands. |
 | `total` | Replaces that meter's total for that date, in its place. If there was none, it goes after that day's others. |
 
 A late line is also bad if it's too old, if the option is missing, or if the corrected record would
@@ -186,8 +191,11 @@ for wells that no late line names. The proofs about dividing a total hold either
 Proved, about the network and its hours:
 
 - A shutdown, an opening, a rerouting or an addition takes effect from the date and minute on its
-  line, and changes nothing else. An accepted test replaces its well's last one, and a rejected one
-  does nothing. A new day starts with things as they were in the last minute of the day before.
+  line, and changes nothing else. A new day starts with things as they were in the last minute of the
+  day before.
+- An accepted test replaces its well's last one. A rejection strikes out just that well's tests of
+  that day and rate so far, and leaves it with its last test that stands. Neither changes anything
+  else.
 - The hours on a well's rows at a meter add up to exactly the time that it flowed there, with nothing
   shut on the way. So rerouting loses no minute and counts none twice, even at another meter. Each
   row has the well's last accepted test.

@@ -51,7 +51,7 @@ pub fn Filter.read_line<E>(edit self, bytes: [u8], print: fn(Str) fails E) {
       and minute == (entry.minute else 0)
   }
 
-  claim before take_test(_, _, well, rate, verdict) {
+  claim before take_test(_, well, rate, verdict) {
     last entries.parse returned some(entry) and entry.event == :test(well, rate, verdict)
   }
 
@@ -81,7 +81,7 @@ pub fn Filter.read_line<E>(edit self, bytes: [u8], print: fn(Str) fails E) {
   }
 
   claim before take_change(network, _, _, _, _) { is_as_advanced(network) }
-  claim before take_test(network, _, _, _, _) { is_as_advanced(network) }
+  claim before take_test(network, _, _, _) { is_as_advanced(network) }
   claim before History.correct(_, _, _, _, network) { is_as_advanced(network) }
   claim before Filter.close_day(filter, _) {
     Filter.advance_to never called or is_as_advanced(filter.network)
@@ -90,7 +90,7 @@ pub fn Filter.read_line<E>(edit self, bytes: [u8], print: fn(Str) fails E) {
   claim if succeeds {
     after entries.parse(_) returned some(entry) {
       (last take_change(applied, _, _, _, _) returned _ and identical(@network, applied))
-        or (last take_test(tested, _, _, _, _) returned _ and identical(@network, tested))
+        or (last take_test(tested, _, _, _) returned _ and identical(@network, tested))
         or (last History.correct(_, _, _, _, fixed) returned _ and identical(@network, fixed))
         or (entry.event is :close
           and last Filter.close_day(closed, _) returned _
@@ -150,7 +150,7 @@ pub fn Filter.read_line<E>(edit self, bytes: [u8], print: fn(Str) fails E) {
   today.advance_clock(entry)
   match entry.event {
     :change(change) => take_change(edit @network, edit @history, change, today.date, today.clock)
-    :test(well, rate, verdict) => take_test(edit @network, edit @history, well, rate, verdict)
+    :test(well, rate, verdict) => take_test(edit @network, well, rate, verdict)
     :close => @close_day(print)
     :late(then, correction) => {
       edit history = @history else fail bad_line("a late line needs the option --late DAYS")
@@ -170,8 +170,8 @@ pub fn Filter.read_line<E>(edit self, bytes: [u8], print: fn(Str) fails E) {
   print(line)
 }
 
-// These three keep the history in step with the network. Claims name them, and not the network's
-// own methods, since the history calls those too when it goes through past days.
+// These three change the network, and keep the history in step with it. Claims name them, and not
+// the network's own methods, since the history calls those too when it goes through past days.
 fn take_change(
   edit network: Network,
   edit history: History?,
@@ -192,13 +192,7 @@ fn take_change(
   if edit history is some(kept) { kept.keep_change(change, date, minute) }
 }
 
-fn take_test(
-  edit network: Network,
-  edit history: History?,
-  well: Str,
-  rate: Liters,
-  verdict: Verdict,
-) {
+fn take_test(edit network: Network, well: Str, rate: Liters, verdict: Verdict) {
   claim before Network.record_test(given, name, liters, judged) {
     identical(given, old network) and name == well and liters == rate and judged == verdict
   }
@@ -208,13 +202,12 @@ fn take_test(
   }
 
   network.record_test(well, rate, verdict)
-  if verdict is :accepted and edit history is some(kept) { kept.keep_test(well, rate) }
 }
 
 fn start_day(edit network: Network, edit history: History?, closed: time.Date?) {
   claim network.is_day_after(old network)
 
-  if closed is some(date) and edit history is some(kept) { kept.end_day(date) }
+  if closed is some(date) and edit history is some(kept) { kept.end_day(date, network) }
   network.start_next_day()
 }
 

@@ -20,7 +20,7 @@ pub type History {
   reach: Reach,
   start: Network = Network.new(),  // As it was before the first of `past`.
   past: List<PastDay> = [],        // Oldest first. A day with no lines is left out.
-  today: Record = Record.new(),
+  today: Record = Record.new(),    // Without its tests, which the network has until the day ends.
   added: Map<Text, (time.Date, Minute)> = Map(),
   retired: Map<Text, (time.Date, Minute)> = Map(),  // By each well's first such line.
   corrected_from: time.Date? = none,  // The earliest day that today's late lines are about.
@@ -38,7 +38,7 @@ const last_minute = minutes_per_day - 1
 
 pub fn History.new(reach: Reach) -> History { History { reach } }
 
-// These three keep one of today's ordinary lines, which the network has already taken.
+// These two keep one of today's ordinary lines, which the network has already taken.
 pub fn History.keep_change(edit self, change: Change, date: time.Date, minute: Minute) {
   if change is :add_meter(name) | :add_junction(name, _) | :add_well(name, _) {
     @added[name] = (date, minute)
@@ -47,8 +47,6 @@ pub fn History.keep_change(edit self, change: Change, date: time.Date, minute: M
   if change is :retire(well) and not @retired.has(well) { @retired[well] = (date, minute) }
   @today.add_change(change, minute)
 }
-
-pub fn History.keep_test(edit self, well: Str, rate: Liters) { @today.add_test(well, rate) }
 
 pub fn History.keep_total(edit self, take division: Division) {
   meter = copy division.tree.name
@@ -168,6 +166,7 @@ pub fn History.update(self, edit network: Network) {
   }
 
   @today.replay(edit corrected) catch bad { fail bad_line("today, {bad.reason}") }
+  for test in network.standing_tests() { corrected.record_test(test.well, test.rate, :accepted) }
 
   // allow(slow-guard): one look at each node costs less than the copy above.
   network.correct_to(corrected)
@@ -220,9 +219,10 @@ pub fn History.settle<E>(
 }
 
 // Makes today a past day, and forgets those that tomorrow's late lines couldn't reach.
-pub fn History.end_day(edit self, date: time.Date) {
+pub fn History.end_day(edit self, date: time.Date, network: Network) {
   claim @clock() == 0
 
+  @today.tests = network.standing_tests()
   @past.push(PastDay { date, record: replace(edit @today, Record.new()) })
   expired = @past.partition_point(day => days_between(day.date, date) >= @reach)
   for day in @past[..expired] {

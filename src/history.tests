@@ -67,7 +67,7 @@ test "only the days within reach are kept" {
   var history = History.new(3)
   first = time.Date.of(2027, 1, 1) else panic("that's a date")
   for day in 1..=31 {
-    history.end_day(first.with_day(day))
+    history.end_day(first.with_day(day), Network.new())
     expect history.past.size == min(day, 3)
   }
 }

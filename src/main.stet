@@ -27,6 +27,9 @@ import ./rows
 //
 // A DATE is 2027-01-31 or, except for total, close and late, 2027-01-31T06:30.
 //
+// A rejected test strikes out the well's accepted tests of that date and rate that came before it.
+// For that whole day, the well goes back to its last test that still stands, or to none.
+//
 // A retired well is shut for good, and an open of it from that minute on is a bad line. From that
 // day on it's only named where the liters wouldn't add up otherwise: in a share of what flowed
 // before it was retired, or in an adjustment to one.

@@ -17,17 +17,23 @@ type Kind = meter | junction | well
 type Node {
   name: Text,
   kind: Kind,
-  rate: Liters? = none,  // A well's last accepted test.
+  rate: Liters? = none,  // A well's last accepted test that stands.
   outlet: Id? = none,    // Only a meter has none.
   is_open: Bool = true,
   open_today: Minutes = all_day,
   inlets_today: Map<Id, Minutes> = Map(),  // When each of them was piped into this node.
 }
 
+// The rate that a well began the day with, and its accepted tests since then that still stand.
+data DayTests { earlier: Liters?, standing: List<Liters> = [] }
+
+pub data AcceptedTest { well: Text, rate: Liters }
+
 pub type Network {
   nodes: List<Node> = [],
   ids: Map<Text, Id> = Map(),
   changed_today: Set<Id> = Set(),
+  tested_today: Map<Id, DayTests> = Map(),
   pub readonly retired: Set<Text> = Set(),             // The wells that are shut for good.
   pub readonly clock: ProofOnly<Int> = proof_only(0),  // The time of the day's latest change.
 }
@@ -62,6 +68,11 @@ pub type Network {
         }
       }
     }
+  }
+
+  // A well's rate is that of its last test that stands, so it's never one that was struck out.
+  claim every id, tests in @tested_today {
+    @node(id) is some(node) and node.rate == (tests.standing.last() else tests.earlier)
   }
 
   // A retired well isn't open.
@@ -107,6 +118,10 @@ pub spec fn Network.is_well(self, id: Id) -> Bool { @node(id) is some(node) and 
 // The well's last accepted test, if it has one.
 pub spec fn Network.last_test(self, id: Id) -> Liters? {
   if @node(id) is some(node) { node.rate } else { none }
+}
+
+spec fn Network.tests_of(self, id: Id) -> DayTests {
+  @tested_today.get(id) else DayTests { earlier: @last_test(id) }
 }
 
 spec fn Network.outlet_now(self, id: Id) -> Id? {
@@ -225,6 +240,7 @@ pub fn Network.apply(edit self, change: Change, minute: Minute) {
   claim @clock <= minute
   claim if fails { identical(self, old self) }
   claim if succeeds { @has_taken(change, minute, old self) }
+  claim identical(@tested_today, old @tested_today)
 
   // Only its own line retires a well, and no change brings one back, even for a minute.
   claim if succeeds {
@@ -258,18 +274,53 @@ pub fn Network.apply(edit self, change: Change, minute: Minute) {
 }
 
 pub fn Network.record_test(edit self, well: Str, rate: Liters, verdict: Verdict) {
-  // An accepted test replaces that well's rate, and nothing else ever changes.
-  claim if fails or verdict is :rejected {
-    identical(self, old self)
-  } else {
-    @ids.get(well) is some(id) and (old self).node(id) is some(node) and identical(self, Network {
-      ..old self,
-      nodes: (old @nodes).with_item_at(Int(id), Node { ..node, rate }),
-    })
+  claim if fails { identical(self, old self) }
+
+  // An accepted test goes after the well's others of today. A rejected one strikes out all of those
+  // that have its rate, and no others.
+  claim if succeeds {
+    @ids.get(well) is some(id)
+      and @tests_of(id).earlier == (old self).tests_of(id).earlier
+      and @tests_of(id).standing
+        == if verdict is :accepted {
+          (old self).tests_of(id).standing + [rate]
+        } else {
+          (old self).tests_of(id).standing.filter(other => other != rate)
+        }
+  }
+
+  // Nothing changes but that well's tests and its rate.
+  claim if succeeds {
+    @ids.get(well) is some(id)
+      and (old self).node(id) is some(node)
+      and identical(self, Network {
+        ..old self,
+        nodes: (old @nodes).with_item_at(Int(id), Node { ..node, rate: @last_test(id) }),
+        tested_today: @tested_today,
+      })
+      and every other: Id {
+        other == id or @tests_of(other) == (old self).tests_of(other)
+      }
   }
 
   id = @find_kind(well, :well)
-  if verdict is :accepted { @nodes[id].rate = rate }
+  edit tests = @tested_today.get_or_insert(id, DayTests { earlier: @nodes[id].rate })
+  match verdict {
+    :accepted => tests.standing.push(rate)
+    :rejected => tests.standing.retain(other => other != rate)
+  }
+
+  @nodes[id].rate = tests.standing.last() else tests.earlier
+}
+
+// Today's accepted tests that haven't been struck out, with each well's in their order.
+pub fn Network.standing_tests(self) -> List<AcceptedTest> {
+  var standing = List<AcceptedTest>()
+  for id, tests in @tested_today {
+    for rate in tests.standing { standing.push(AcceptedTest { well: @nodes[id].name, rate }) }
+  }
+
+  standing
 }
 
 pub fn Network.find_meter(self, name: Str) -> Id {
@@ -297,7 +348,7 @@ pub fn Network.is_added_before(self, name: Str, other: Str) -> Bool { @ids[name]
 
 // The same nodes, all day as they were in the last minute of `before`.
 pub spec fn Network.is_day_after(self, before: Network) -> Bool {
-  @has_same_nodes(before) and every minute in 0..minutes_per_day {
+  @has_same_nodes(before) and @tested_today.is_empty() and every minute in 0..minutes_per_day {
     every id: Id {
       @is_open_at(id, minute) == before.is_open_at(id, minutes_per_day - 1) and every outlet: Id {
         @is_piped(id, outlet, minute) == before.is_piped(id, outlet, minutes_per_day - 1)
@@ -308,7 +359,7 @@ pub spec fn Network.is_day_after(self, before: Network) -> Bool {
 
 // Forgets the day's history. What's open and piped at midnight stays so.
 pub fn Network.start_next_day(edit self) {
-  claim @clock == 0
+  claim @clock == 0 and @tested_today.is_empty()
   claim @has_same_nodes(old self)
   claim every well in old @retired { @is_plugged(well, 0) }
 
@@ -380,6 +431,7 @@ pub fn Network.start_next_day(edit self) {
     node.open_today = if node.is_open { all_day } else { no_minutes }
   }
 
+  @tested_today = Map()
   @clock = proof_only(0)
 }
 

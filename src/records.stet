@@ -1,7 +1,7 @@
 // One day's lines, kept so that late lines can correct them and the day can be gone through again.
 import ./divisions { Total }
 import ./entries { Change, Liters, Minute }
-import ./network { Network }
+import ./network { AcceptedTest, Network }
 
 // A Change that owns its names.
 type KeptChange =
@@ -38,11 +38,10 @@ fn KeptChange.borrowed(self) -> Change {
 }
 
 data TimedChange { minute: Minute, change: KeptChange }
-data AcceptedTest { well: Text, rate: Liters }
 
 pub type Record {
   changes: List<TimedChange> = [],
-  tests: List<AcceptedTest> = [],
+  pub tests: List<AcceptedTest> = [],
   pub totals: Map<Text, Total> = Map(),  // By meter, in the order in which they're divided.
 }
   claim every later in 0..@changes.size {
