@@ -1090,19 +1090,54 @@ test "a well that flowed before it was retired has a last row for those liters" 
   })
 }
 
-test "a retired well that flowed but gets no liters has no row" with scenarios {
-  setup = "{old_field}2027-01-01T00:01 retire B\n"
-  output = """
-    2027-01-01 share A 200 via=M open=24:00 test=200 carry=-0.046
-    2027-01-01 share C 100 via=M open=24:00 test=100 carry=-0.023
+test "a total of zero has a row on the day when its meter's only well is retired" with scenarios {
+  input = """
+    2027-01-01 meter M
+    2027-01-01 well A M
+    2027-01-01T12:00 retire A
+    2027-01-01 total M 0
+    2027-01-02 total M 0
 
     """
-  alone = "{field}2027-01-01T12:00 retire A\n"
+  output = """
+    2027-01-01 meter M
+    2027-01-01 well A M
+    2027-01-01T12:00 retire A
+    2027-01-01 share A 0 via=M open=12:00 test=none carry=+0.000
+    2027-01-02 unallocated M 0
+
+    """
   with_tool(() => {
-    expect run_command("", input: "{setup}2027-01-01 total M 300\n")
-      == CommandResult { stdout: setup + output }
-    expect run_command("", input: "{alone}2027-01-01 total M 0\n")
-      == CommandResult { stdout: alone }
+    expect run_command("", input: input) == CommandResult { stdout: output }
+  })
+}
+
+test "a retired well has a row of zero if it flowed that day, and none if it didn't"
+    with scenarios {
+  input = """
+    2027-01-01 well C M
+    2027-01-01 test C 100 accepted
+    2027-01-01 shut C
+    2027-01-01T00:01 retire B
+    2027-01-01T12:00 retire C
+    2027-01-01 total M 200
+    2027-01-02 total M 200
+
+    """
+  output = """
+    2027-01-01 well C M
+    2027-01-01 test C 100 accepted
+    2027-01-01 shut C
+    2027-01-01T00:01 retire B
+    2027-01-01T12:00 retire C
+    2027-01-01 share A 200 via=M open=24:00 test=200 carry=-0.069
+    2027-01-01 share B 0 via=M open=00:01 test=100 carry=+0.069
+    2027-01-02 share A 200 via=M open=24:00 test=200 carry=-0.069
+
+    """
+  with_tool(() => {
+    expect run_command("", input: tested_pair + input)
+      == CommandResult { stdout: tested_pair + output }
   })
 }
 
