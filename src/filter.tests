@@ -259,12 +259,12 @@ fn Model.open_ways(self, meter: Str) -> Map<Text, (Int, Int?)> {
 
 fn Model.check_total(edit self, meter: Str, total: Int, all_rows: [Row]) {
   found = all_rows.filter(row => is_behind(row.way(), meter))
-  expect found.all(row => row.liters > 0 or not @retired.has(row.name))
+  expect found.any(row => row.kind != "subtotal")
 
-  // A retired well's way that has no row counts as zero.
+  // Only a retired well's way on which nothing flowed has no row, and it counts as zero.
   var figures = found.filter(row => row.kind != "unallocated")
   for at, way in @ways_to(meter) {
-    if @retired.has(last_name(way)) and not found.any(row => row.way() == way) {
+    if @retired.has(last_name(way)) and @minutes_open[way] == 0 {
       figures.insert(at, row_for(way, 0))
     }
   }
@@ -523,13 +523,6 @@ fn Model.give_late(edit self, days_ago: Int, minute: Int, step: LateStep, edit f
   ended.expect_refused(line)
 }
 
-// The meter's total is zero, and it has only retired wells, of which one was open for a while.
-fn Model.has_no_rows(self, meter: Str) -> Bool {
-  @totals[meter] == 0
-    and @ways_to(meter).all(way => @retired.has(last_name(way)))
-    and not @open_ways(meter).is_empty()
-}
-
 // Ends the day with `line`, which has to come out after the day's rows.
 fn Model.end_day(edit self, line: Str, days_later: Int, edit filter: Filter) {
   @run_until(24 * 60)
@@ -541,7 +534,7 @@ fn Model.end_day(edit self, line: Str, days_later: Int, edit filter: Filter) {
   found = printed[if @takes_late { adjustments.size } else { 0 }..].map(text => read_row(text))
   var meters = found.map(row => "{row.way().cut('/').0}")
   meters.dedup()
-  expect meters == @totals.keys().filter(meter => not @has_no_rows(meter))
+  expect meters == @totals.keys()
   for meter, total in copy @totals { @check_total(meter, total, found) }
 
   @day += days_later
@@ -691,6 +684,21 @@ test "the rows and adjustments agree with the model while wells are being retire
   })
 
   for takes_late in [false, true] { check_against_model(steps, takes_late) }
+}
+
+// Totals of a liter or none leave most rows at zero, and meter n starts with only one well.
+test "every total has a row, however small it is and whichever wells are retired" (seed: u64) {
+  set_time_limit(120s)
+  var rng = random.new(seed)
+  steps = List.filled_by(40, _ => {
+    match rng.below(8) {
+      0..=1 => Step.retire(Well.all[rng.below(Well.all.size)])
+      2 => :end_day(rng.below(2), rng.below(2))
+      else => busy_step(edit rng, top_rate: 2)
+    }
+  })
+
+  check_against_model(steps)
 }
 
 // With so few wells and rates, most rejections match a test, and many match several.

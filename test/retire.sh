@@ -29,10 +29,10 @@ sed 's/ retire / shut /' retiring > shutting
 "$PROGRAM" --junctions --late 30 retiring > retired
 "$PROGRAM" --junctions --late 30 shutting > shut
 
-# All that differs is that a well has no rows of zero from the day of its retirement.
+# All that differs is that a well has no rows of no hours from the day of its retirement.
 awk '
   NR == FNR { if ($2 == "retire") since[$3] = substr($1, 1, 10); next }
-  !($2 == "share" && $4 == 0 && $3 in since && $1 >= since[$3])
+  !($2 == "share" && $6 == "open=00:00" && $3 in since && $1 >= since[$3])
 ' retiring shut > expected
 sed 's/ retire / shut /' retired | cmp - expected
 
