@@ -1,11 +1,9 @@
 # Notes
 
 ## Open questions about the spec
-Should a retired well be named where it has liters to account for? The ticket for `retire` says that
-no row of any kind names it from that day on. But a well that's retired at noon has a share of that
-morning's oil, and a late line can change its share of an earlier day. Leaving those rows out would
-lose liters (rules 1 and 9), and giving the liters to its neighbors would break rules 4 and 13. So
-for now they're printed, and only its rows of zero liters are left out.
+Should a late total of zero get a row, if its meter had no total that day? Rule 15 is taken to be
+about ordinary totals, since a late one's day has already closed. The late line is copied, so the
+reading is in the output, but no figure changes, and so it has no adjustment.
 
 ## Rules that must always hold
 1. No liter is made or lost: at the meter and at every junction, the shares add up exactly.
@@ -28,6 +26,8 @@ for now they're printed, and only its rows of zero liters are left out.
 13. Every other well's rows and adjustments are just what they'd be if a retired well had only been
     shut at that minute.
 14. Once a test is struck out, no total is divided by it. No late line brings it back.
+15. Every total that's taken gets at least one share or unallocated row when its day closes without
+    a bad line.
 
 ## Other rules
 - Every day has 24 hours. There are no time zones or clock changes.
@@ -71,8 +71,6 @@ for now they're printed, and only its rows of zero liters are left out.
 - Late lines that cancel out within a day adjust nothing, and leave the carries alone.
 - A total that's divided again can move a spare liter between wells that the correction didn't touch,
   since it's divided by today's carries. The carries can also change with no row to show for it.
-- On the day of its retirement, a well's row of zero liters is left out even if it was open for a
-  while. So a total of zero has no share or unallocated row if that was its meter's only well.
 - A well's first `retire` sets the minute of its retirement. A late `open` from before that minute is
   taken, and lasts until then at most.
 - A retired well's carry stays with it, and is never paid out or passed on. The well still counts as

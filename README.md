@@ -157,9 +157,10 @@ rows, with unallocated last. Subtotals need `--junctions`.
 `DATE retire WELL` takes a plugged well off the books. It may have a time, and shuts the well from
 that minute, whether it was open or already shut. Only a well can be retired.
 
-From that day on the well has no rows, except where the liters wouldn't add up without them:
+From that day on the well has no rows, except these:
 
-- If it flowed earlier that day, it has a last row for its share, unless that comes to zero liters.
+- That day, it has its row for each way on which it flowed, even for zero liters. Its rows of
+  `open=00:00` are left out.
 - If a late line changes its share of a day on which it flowed, it has an adjustment.
 
 All the other rows and adjustments are just what they'd be if the well had only been shut. So a
@@ -251,7 +252,8 @@ Only tested:
 - That every total that's affected is divided again, and that one isn't affected by a change to a
   well that was shut all day.
 - That a day's rows plus its adjustments come to its new figures, and the order of the adjustments.
-- That only a retired well's rows of zero are left out, so that the printed rows still add up.
+- That only a retired well's rows of `open=00:00` are left out, so that the printed rows still add up,
+  and every total has a share or an unallocated row.
 - That a late `open` from the minute of a retirement on is refused as it comes, and that all the
   other rows and adjustments are as if the well had only been shut.
 - Parsing, and which other lines and days are refused, including a routing that would make a loop.

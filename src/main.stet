@@ -31,8 +31,8 @@ import ./rows
 // For that whole day, the well goes back to its last test that still stands, or to none.
 //
 // A retired well is shut for good, and an open of it from that minute on is a bad line. From that
-// day on it's only named where the liters wouldn't add up otherwise: in a share of what flowed
-// before it was retired, or in an adjustment to one.
+// day on it's only named in that day's share for each way on which it flowed, even if that's zero
+// liters, and in its adjustments.
 //
 // A late line needs --late, and corrects a closed day. Its DATE is the current day, and its LINE is
 // a test, shut, open, route or total line from 1 to DAYS days earlier. A change lasts until a later

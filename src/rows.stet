@@ -44,8 +44,9 @@ fn Writer.write_inlets<E>(
         path.truncate(size)
       }
       :well(rate) => {
-        // A well may have flowed on the day of its retirement, and the rows have to add up.
-        if inlet_share.liters == 0 and @retired.has(inlet.name) { continue }
+        // A well may have flowed on the day of its retirement, and that may be its total's only
+        // row.
+        if inlet.open_minutes == 0 and @retired.has(inlet.name) { continue }
 
         open = hours_and_minutes(Int(inlet.open_minutes))
         tested = if rate is some(liters) { "{liters}" } else { "none" }
