@@ -19,3 +19,14 @@ for last_line in '2027-01-02 shut A' '2027-01-02 shut X' 'nonsense'; do
     exit 1
   fi
 done
+
+for option in --help -h; do
+  full=0 closed=0
+  "$PROGRAM" $option > /dev/full 2> err || full=$?
+  "$PROGRAM" $option >&- 2> /dev/null || closed=$?
+  if [ "$full $closed" != '2 2' ] ||
+    [ "$(cat err)" != 'wellshare: "standard output": the disk is full' ]; then
+    echo "$option exited with $full when full and $closed when closed, and said: $(cat err)"
+    exit 1
+  fi
+done
