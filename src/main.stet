@@ -83,6 +83,11 @@ fn main() -> u8 {
   // Any exit code but 2 says that all that was printed reached standard output.
   claim result == 2 or io.with_stdout never failed
 
+  // Nothing is printed any other way. These two of cli's would print the help, if they were let.
+  claim never uses Stdout except [io.with_stdout, cli.read, cli.report]
+  claim before cli.read(prints_help: prints) { not prints }
+  claim before cli.report(stop) { stop.reason is not :help }
+
   options = cli.read<Options>("wellshare") catch e { return cli.report(e) }
   var stream = Filter.new(options.junctions, options.late)
   var line_number = 0, refusal: entries.BadLine? = none
