@@ -234,7 +234,7 @@ Proved, about closing a day:
   meter, and there are as many sets of rows as totals.
 - A day that's refused as it closes gets no rows or adjustments, and none are written after a
   refused line.
-- A run whose rows couldn't be written never exits with 0 or 1.
+- A run whose rows or help couldn't be written never exits with 0 or 1.
 
 Proved, about late lines:
 

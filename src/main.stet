@@ -88,7 +88,15 @@ fn main() -> u8 {
   claim before cli.read(prints_help: prints) { not prints }
   claim before cli.report(stop) { stop.reason is not :help }
 
-  options = cli.read<Options>("wellshare") catch e { return cli.report(e) }
+  options = cli.read<Options>("wellshare", prints_help: false) catch stop {
+    if stop.reason is not :help { return cli.report(stop) }
+    io.with_stdout(add => for line in stop.help { add("{line}\n") }) catch e {
+      return io.report(2, "wellshare: {e}")
+    }
+
+    return 0
+  }
+
   var stream = Filter.new(options.junctions, options.late)
   var line_number = 0, refusal: entries.BadLine? = none
   io.with_stdout(add => {
