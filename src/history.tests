@@ -1,3 +1,4 @@
+import random
 import ./filter { Filter }
 
 const field = """
@@ -285,4 +286,64 @@ test "a plugging that's reported late takes back the well's liters, though it's 
   (first, second) = each((shut, retire), (retire, shut))
   expect adjusted_pair(["2027-01-01 test A 10 accepted", first, second])
     == a_gets(8, was: 5, "2027-01-02", "2027-01-01")
+}
+
+// An ordinary line for a day, which may well be a bad one. Names ending in 2 start out unused.
+fn drawn_line(edit rng: random.Rng, date: time.Date) -> Text {
+  (well, junction) = ("W{rng.below(3)}", "J{rng.below(3)}")
+  meter = if rng.below(2) == 0 { "M" } else { "N" }
+  source = if rng.below(2) == 0 { well[..] } else { junction[..] }
+  outlet = if rng.below(2) == 0 { meter[..] } else { "J{rng.below(3)}" }
+  now = "{date}T{(rng.below(4) * 6).zero_pad(2)}:00"
+  match rng.below(30) {
+    0 => "{now} retire {well}"
+    1 => "{now} well {well} {outlet}"
+    2 => "{now} junction {junction} {outlet}"
+    3..=5 => "{now} shut {source}"
+    6..=9 => "{now} open {source}"
+    10..=15 => "{now} route {source} {outlet}"
+    16..=20 => "{date} test {well} {rng.below(3)} accepted"
+    21..=23 => "{date} test {well} {rng.below(3)} rejected"
+    else => "{date} total {meter} {rng.below(30)}"
+  }
+}
+
+fn Filter.output(edit self, line: Str) -> List<Text> {
+  var printed = List<Text>()
+  @read_line("{line}\n", text => printed.push(text))
+  printed
+}
+
+test "a stream that's accepted gives the same output with any larger DAYS" (seed: u64) {
+  set_time_limit(120s)
+  var rng = random.new(seed), date = time.Date.of(2027, 1, 1) else panic("that's a date")
+  reach = 1 + rng.below(4)
+  var filter = Filter.new(shows_junctions: true, late: reach)
+  var larger = [reach + 1, 9999].map(late => Filter.new(shows_junctions: true, late))
+  var lines = [
+    "meter M", "meter N", "junction J0 M", "junction J1 J0", "well W0 J1", "well W1 M",
+  ].map(line => "{date} {line}")
+
+  for _ in 0..200 {
+    if rng.below(8) == 0 {
+      date = date.plus_days(1 + rng.below(2)) else panic("the run is short")
+    }
+
+    then = date.plus_days(-1 - rng.below(reach)) else panic("the run is short")
+    lines.push(
+      if rng.below(3) == 0 {
+        "{date} late {drawn_line(edit rng, then)}"
+      } else {
+        drawn_line(edit rng, date)
+      }
+    )
+  }
+
+  for line in lines + ["{date} close"] {
+    // A line that's refused is left out of the stream.
+    var next = copy filter
+    printed = next.output(line) catch BadLine(_) { continue }
+    filter = next
+    for edit other in larger { expect other.output(line) == printed }
+  }
 }

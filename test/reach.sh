@@ -34,4 +34,26 @@ awk "$dates"'
   }' > in
 compare 'a month of late routings' '--late 31 in' '--late 365 in'
 
+# Ten years of 40 wells, with 80 ordinary lines of all kinds each day. Each day also has one kind of
+# late line, for the day before.
+for line in 'test W0 7 accepted' 'test W0 1000 rejected' 'shut W0' 'open W1' 'route W0 N' \
+  'route J N' 'total M 7' 'total N 7'; do
+  awk -v line="$line" "$dates"'BEGIN {
+    print date(0), "meter M\n" date(0), "meter N\n" date(0), "junction J M"
+    for (w = 0; w < 40; w++) print date(0), "well W" w, "M"
+    for (day = 0; day < 3650; day++) {
+      if (day) print date(day), "late", date(day - 1), line
+      print date(day), "route J M\n" date(day), "test W0 900 accepted"
+      for (w = 0; w < 20; w++) {
+        print date(day), (w % 2 ? "shut" : "open"), "W" w
+        print date(day), (w % 2 ? "open" : "shut"), "W" w + 20
+        print date(day), "route W" w, (day % 2 ? "J" : "M")
+        print date(day), "test W" w, 1000 + w, "accepted"
+      }
+      print date(day), "total M 50000"
+    }
+  }' > in
+  compare "late $line" '--late 30 in' '--late 9999 in'
+done
+
 [ "$failures" = 0 ]
