@@ -2,7 +2,7 @@
 //
 // A change is recorded as lasting until midnight, so a day can be traced at any point, and a later
 // change overwrites the rest of it. Changes have to come in the order of their times.
-part flows
+part flows, rewinding
 
 import ./branches { Branch, has_test, minutes_of }
 import ./entries { Change, Liters, Minute, Verdict, bad_line, minutes_per_day }
@@ -18,7 +18,7 @@ type Node {
   name: Text,
   kind: Kind,
   rate: Liters? = none,  // A well's last accepted test that stands.
-  outlet: Id? = none,    // Only a meter has none.
+  outlet: Id? = none,    // Only a meter has none, unless the network has been rewound.
   is_open: Bool = true,
   open_today: Minutes = all_day,
   inlets_today: Map<Id, Minutes> = Map(),  // When each of them was piped into this node.
@@ -34,7 +34,8 @@ pub type Network {
   ids: Map<Text, Id> = Map(),
   changed_today: Set<Id> = Set(),
   tested_today: Map<Id, DayTests> = Map(),
-  pub readonly retired: Set<Text> = Set(),             // The wells that are shut for good.
+  midnight_settings: Map<Id, Setting> = Map(),  // Of the nodes that today's changes are about.
+  pub readonly retired: Set<Text> = Set(),  // The wells that are shut for good.
   pub readonly clock: ProofOnly<Int> = proof_only(0),  // The time of the day's latest change.
 }
   claim 0 <= @clock < minutes_per_day
@@ -432,6 +433,7 @@ pub fn Network.start_next_day(edit self) {
   }
 
   @tested_today = Map()
+  @midnight_settings = Map()
   @clock = proof_only(0)
 }
 
@@ -603,6 +605,7 @@ fn Network.pipe(edit self, id: Id, outlet: Id, minute: Minute) {
   }
 
   proof minutes.all_day_has_every_minute()
+  @note_setting(id)
   if @nodes[id].outlet is some(former) {
     @nodes[former].inlets_today[id].set_from(minute, false)
     @changed_today.add(former)
@@ -648,6 +651,7 @@ fn Network.set_open(edit self, id: Id, is_open: Bool, minute: Minute) {
   claim @clock == minute and @has_same_nodes(old self) and @has_same_pipes(old self)
   claim @node(id) is some(node) and @has_set_open(node.name, is_open, minute, old self)
 
+  @note_setting(id)
   @nodes[id].is_open = is_open
   @nodes[id].open_today.set_from(minute, is_open)
   @changed_today.add(id)

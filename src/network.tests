@@ -1,3 +1,5 @@
+import random
+
 // Meters M and N. Junctions J and K flow into M, and wells A and B into J and K.
 fn field() -> Network {
   var network = Network.new()
@@ -111,5 +113,46 @@ test "impossible changes are refused" {
   expect network.find_meter("J") fails entries.BadLine { reason: "'J' is a junction, not a meter" }
   expect network.record_test("M", 1, :rejected) fails entries.BadLine {
     reason: "'M' is a meter, not a well",
+  }
+}
+
+// Takes a change or a test, unless it's refused. Wells C and D and junction L start out unused.
+fn Network.take_drawn(edit self, edit rng: random.Rng, minute: Minute) {
+  wells: List<Str> = ["A", "B", "C", "D"]
+  outlets: List<Str> = ["J", "K", "L", "M", "N"]
+  (well, outlet) = (wells[rng.below(4)], outlets[rng.below(5)])
+  name = if rng.below(2) == 0 { well } else { outlets[rng.below(5)] }
+  {
+    match rng.below(20) {
+      0 => @apply(:retire(well), minute)
+      1 => @apply(:add_well(well, outlet), minute)
+      2 => @apply(:add_junction("L", outlet), minute)
+      3..=5 => @apply(:shut(name), minute)
+      6..=8 => @apply(:open(name), minute)
+      9..=13 => @apply(:route(name, outlet), minute)
+      14..=17 => @record_test(well, rng.below(3), :accepted)
+      else => @record_test(well, rng.below(3), :rejected)
+    }
+  } catch entries.BadLine(_) {}
+}
+
+fn Network.picture(self) -> (List<Branch>, Set<Text>, List<Text>) {
+  trees = ["M", "N"].map(meter => @trace(@find_meter(meter)))
+  (trees, @retired, @nodes.filter(node => not node.is_open).map(node => node.name))
+}
+
+test "rewinding leaves a network just as it was at the start of each earlier day" (seed: u64) {
+  var rng = random.new(seed), network = field(), starts = List<Network>(), undos = List<Undo>()
+  for day in 0..6 {
+    if day > 0 { undos.push(network.undo_of_today()) }
+    network.start_next_day()
+    starts.push(network)
+    for hour in 0..rng.below(12) { network.take_drawn(edit rng, hour * 60) }
+  }
+
+  var earlier = network.at_start_of_day()
+  for start in reverse starts {
+    expect earlier.picture() == start.picture()
+    if undos.pop() is some(undo) { earlier.rewind(undo) }
   }
 }
