@@ -246,7 +246,7 @@ spec fn are_latest(carries: Carries, at_start: Carries) -> Bool {
 
 spec fn are_as_adjusted(carries: Carries, at_start: Carries) -> Bool {
   (History.settle never called and identical(carries, at_start))
-    or (last History.settle(_, _, adjusted, _, _) returned _ and identical(carries, adjusted))
+    or (last History.settle(_, _, _, adjusted, _, _) returned _ and identical(carries, adjusted))
 }
 
 // Nothing but the day's late lines has changed the network.
@@ -298,7 +298,7 @@ fn Filter.close_day<E>(edit self, print: fn(Str) fails E) {
   }
 
   // Adjustments come first, and each total is kept for later ones just as it was divided.
-  claim before History.settle(_, _, carries, _, _) {
+  claim before History.settle(_, _, _, carries, _, _) {
     Carries.settle never called and identical(carries, old @carries)
   }
 
@@ -318,12 +318,12 @@ fn Filter.close_day<E>(edit self, print: fn(Str) fails E) {
   if today.is_closed { return }
 
   today.is_closed = true
-  if @history is some(history) { history.update(edit @network) }
+  if edit @history is some(history) { history.update(edit @network) }
 
   // Tracing can fail, so it's all done before the first row is printed.
   traced = today.totals.map((id, total) => (@network.trace(id), total))
   if edit @history is some(history) {
-    history.settle(today.date, edit @carries, @shows_junctions, print)
+    history.settle(today.date, @network, edit @carries, @shows_junctions, print)
   }
 
   prove every (tree, total) in traced {

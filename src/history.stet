@@ -1,12 +1,13 @@
 // The days that late lines can still reach.
 //
-// It keeps their lines and the network that came before them, and works out any day's network by
-// going through the lines again. A copy of the network for each day would take far more memory.
+// It keeps their lines, and what it takes to undo them. To work out a day's network, it rewinds a
+// copy of today's and goes through the lines again, so the days before that one cost no time. A
+// copy of the network for each day would take far more memory.
 import time
 import ./adjustments
 import ./divisions { Division, Total }
 import ./entries { BadLine, Change, Correction, Liters, Minute, bad_line, minutes_per_day }
-import ./network { Network }
+import ./network { Network, Undo, unknown_name }
 import ./records { Record }
 import ./rows
 import ./sharing { Carries }
@@ -14,13 +15,13 @@ import ./sharing { Carries }
 // How many days back a late line can go.
 pub type Reach = Int where 1 <= it <= 9999
 
-type PastDay { date: time.Date, record: Record }
+// `undo` is for the day as the network last went through it, which may be without some late lines.
+type PastDay { date: time.Date, record: Record = Record.new(), undo: Undo = Undo.new() }
 
 pub type History {
   reach: Reach,
-  start: Network = Network.new(),  // As it was before the first of `past`.
-  past: List<PastDay> = [],        // Oldest first. A day with no lines is left out.
-  today: Record = Record.new(),    // Without its tests, which the network has until the day ends.
+  past: List<PastDay> = [],      // Oldest first. A day with no lines is left out.
+  today: Record = Record.new(),  // Without its tests, which the network has until the day ends.
   added: Map<Text, (time.Date, Minute)> = Map(),
   retired: Map<Text, (time.Date, Minute)> = Map(),  // By each well's first such line.
   corrected_from: time.Date? = none,  // The earliest day that today's late lines are about.
@@ -72,8 +73,8 @@ pub fn History.correct(
   claim every well: Text { @carried(well) == (old self).carried(well) }
   claim @clock() == (old self).clock()
   claim network.clock <= max((old network).clock, @clock()) and network.has_meters_of(old network)
-  claim (not History.update returned _ and identical(network, old network))
-    or (last History.update(_, updated) returned _ and identical(network, updated))
+  claim (not History.rebuild returned _ and identical(network, old network))
+    or (last History.rebuild(_, _, updated) returned _ and identical(network, updated))
 
   if then >= date {
     fail bad_line("a late line has to be for a day before {date}")
@@ -83,10 +84,8 @@ pub fn History.correct(
     fail bad_line("{then} is too long before {date} for --late {@reach}")
   }
 
-  at = @past.partition_point(day => day.date < then)
-  if @past.get(at)?.date != then {
-    @past.insert(at, PastDay { date: then, record: Record.new() })
-  }
+  at = @place_of(then)
+  if @past.get(at)?.date != then { @past.insert(at, PastDay { date: then }) }
 
   @corrected_from = min(then, @corrected_from else then)
 
@@ -97,9 +96,13 @@ pub fn History.correct(
         _ = network.find(name)
         @check_added(name, then, minute)
         if change is :open(_) { @check_not_retired(name, then, minute) }
-      } else {
-        @update(edit network)
-        if network.could_be_too_deep() { @check_depths(then, date) }
+      } else if change is :route(name, outlet) {
+        for used in [name, outlet] {
+          if not @was_added(used, then, minute) { fail @past[at].refusal(unknown_name(used)) }
+        }
+
+        @rebuild(then, edit network)
+        if network.could_be_too_deep() { @check_depths(then, date, network) }
       }
     }
     :test(well, rate, verdict) => {
@@ -115,16 +118,23 @@ pub fn History.correct(
       _ = network.find_meter(meter)
       @check_added(meter, then, last_minute)
       @past[at].record.set_total(meter, liters)
-      if network.could_be_too_deep() { @check_depths(then, then) }
+      if network.could_be_too_deep() { @check_depths(then, then, network) }
     }
   }
 }
 
 fn days_between(first: time.Date, last: time.Date) -> Int { last.day_number() - first.day_number() }
 
+// How many of the past days are before this date.
+fn History.place_of(self, date: time.Date) -> Int { @past.partition_point(day => day.date < date) }
+
+fn History.was_added(self, name: Str, date: time.Date, minute: Minute) -> Bool {
+  @added.get(name) is some(when) and when <= (date, minute)
+}
+
 fn History.check_added(self, name: Str, date: time.Date, minute: Minute) {
-  (added_on, added_at) = @added[name]
-  if (added_on, added_at) > (date, minute) {
+  if not @was_added(name, date, minute) {
+    (added_on, added_at) = @added[name]
     fail bad_line("'{name}' wasn't added until {added_on}T{rows.hours_and_minutes(added_at)}")
   }
 }
@@ -138,9 +148,10 @@ fn History.check_not_retired(self, name: Str, date: time.Date, minute: Minute) {
 }
 
 // Fails if a past day from `first` to `last` has a total whose network is too deep to trace.
-fn History.check_depths(self, first: time.Date, last: time.Date) {
-  var network = copy @start
-  for day in @past {
+fn History.check_depths(self, first: time.Date, last: time.Date, today: Network) {
+  from = @place_of(@corrected_from else first)
+  var network = @rewound(from, today)
+  for day in @past[from..] {
     if day.date > last { break }
     day.record.replay(edit network)
     if day.date < first { continue }
@@ -153,22 +164,41 @@ fn History.check_depths(self, first: time.Date, last: time.Date) {
 
 fn PastDay.refusal(self, bad: BadLine) -> BadLine { bad_line("on {@date}, {bad.reason}") }
 
+// The network as it was before the past day at `from`, given today's.
+fn History.rewound(self, from: Int, today: Network) -> Network {
+  var network = today.at_start_of_day()
+  for day in reverse @past[from..] { network.rewind(day.undo) }
+  network
+}
+
 // Brings the network into line with today's late lines, if there were any.
-pub fn History.update(self, edit network: Network) {
+pub fn History.update(edit self, edit network: Network) {
+  claim @clock() == (old self).clock() and @has_late_lines() == (old self).has_late_lines()
   claim network.clock <= max((old network).clock, @clock()) and network.has_meters_of(old network)
   claim if fails or not @has_late_lines() { identical(network, old network) }
 
-  if @corrected_from is none { return }
+  if @corrected_from is some(first) { @rebuild(first, edit network) }
+}
 
-  var corrected = copy @start
-  for day in @past {
+// Takes the network through the days from `first` on again, with the late lines that they now have.
+fn History.rebuild(edit self, first: time.Date, edit network: Network) {
+  claim identical(self, History { ..old self, past: @past })
+  claim every well: Text { @carried(well) == (old self).carried(well) }
+  claim network.clock <= max((old network).clock, @clock()) and network.has_meters_of(old network)
+  claim if fails { identical(network, old network) }
+
+  from = @place_of(first)
+  var corrected = @rewound(from, network)
+  for at in from..@past.size {
+    edit day = @past[at]
     day.record.replay(edit corrected) catch bad { fail day.refusal(bad) }
+    day.undo = corrected.undo_of_today()
   }
 
   @today.replay(edit corrected) catch bad { fail bad_line("today, {bad.reason}") }
   for test in network.standing_tests() { corrected.record_test(test.well, test.rate, :accepted) }
 
-  // allow(slow-guard): one look at each node costs less than the copy above.
+  // allow(slow-guard): one look at each node costs less than the copy that was rewound.
   network.correct_to(corrected)
 }
 
@@ -176,6 +206,7 @@ pub fn History.update(self, edit network: Network) {
 pub fn History.settle<E>(
   edit self,
   date: time.Date,
+  today: Network,
   edit carries: Carries,
   shows_junctions: Bool,
   print: fn(Str) fails E,
@@ -202,11 +233,11 @@ pub fn History.settle<E>(
       and total.division == after
   }
 
-  first = @corrected_from.take() else return
-  var network = copy @start
-  for edit day in @past {
+  from = @place_of(@corrected_from.take() else return)
+  var network = @rewound(from, today)
+  for at in from..@past.size {
+    edit day = @past[at]
     day.record.replay(edit network) catch bad { never_bad(bad) }
-    if day.date < first { continue }
 
     writer = adjustments.Writer { date, then: day.date, network, shows_junctions }
     for meter, edit total in day.record.totals {
@@ -223,13 +254,9 @@ pub fn History.end_day(edit self, date: time.Date, network: Network) {
   claim @clock() == 0
 
   @today.tests = network.standing_tests()
-  @past.push(PastDay { date, record: replace(edit @today, Record.new()) })
-  expired = @past.partition_point(day => days_between(day.date, date) >= @reach)
-  for day in @past[..expired] {
-    day.record.replay(edit @start) catch bad { never_bad(bad) }
-  }
-
-  @past.remove_range(0, expired)
+  record = replace(edit @today, Record.new())
+  @past.push(PastDay { date, record, undo: network.undo_of_today() })
+  @past.remove_range(0, @past.partition_point(day => days_between(day.date, date) >= @reach))
 }
 
 fn never_bad(bad: BadLine) -> never {

@@ -5,7 +5,7 @@
 part flows, rewinding
 
 import ./branches { Branch, has_test, minutes_of }
-import ./entries { Change, Liters, Minute, Verdict, bad_line, minutes_per_day }
+import ./entries { BadLine, Change, Liters, Minute, Verdict, bad_line, minutes_per_day }
 import ./minutes { Minutes, all_day, no_minutes }
 
 // The walks over a tree are recursive, and a much deeper one would overflow the stack.
@@ -506,8 +506,10 @@ fn Network.trace_from(self, id: Id, piped: Minutes, clear: Minutes) -> Branch {
   branches.junction(node.name, inlets)
 }
 
-pub fn Network.find(self, name: Str) -> Id {
-  @ids.get(name) else fail bad_line("there's no well, junction or meter named '{name}'")
+pub fn Network.find(self, name: Str) -> Id { @ids.get(name) else fail unknown_name(name) }
+
+pub fn unknown_name(name: Str) -> BadLine {
+  bad_line("there's no well, junction or meter named '{name}'")
 }
 
 fn Network.find_kind(self, name: Str, kind: Kind) -> Id {

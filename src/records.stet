@@ -3,11 +3,9 @@ import ./divisions { Total }
 import ./entries { Change, Liters, Minute }
 import ./network { AcceptedTest, Network }
 
-// A Change that owns its names.
+// A Change that owns its names. A rewound network still has all its nodes, so an addition is kept
+// as what it does to a node that's already there.
 type KeptChange =
-  | add_meter(name: Text)
-  | add_junction(name: Text, outlet: Text)
-  | add_well(name: Text, outlet: Text)
   | route(name: Text, outlet: Text)
   | shut(name: Text)
   | open(name: Text)
@@ -15,21 +13,16 @@ type KeptChange =
 
 fn keep(change: Change) -> KeptChange {
   match change {
-    :add_meter(name) => :add_meter(name)
-    :add_junction(name, outlet) => :add_junction(name, outlet)
-    :add_well(name, outlet) => :add_well(name, outlet)
-    :route(name, outlet) => :route(name, outlet)
+    :route(name, outlet) | :add_junction(name, outlet) | :add_well(name, outlet) =>
+      :route(name, outlet)
     :shut(name) => :shut(name)
-    :open(name) => :open(name)
+    :open(name) | :add_meter(name) => :open(name)
     :retire(well) => :retire(well)
   }
 }
 
 fn KeptChange.borrowed(self) -> Change {
   match self {
-    :add_meter(name) => :add_meter(name)
-    :add_junction(name, outlet) => :add_junction(name, outlet)
-    :add_well(name, outlet) => :add_well(name, outlet)
     :route(name, outlet) => :route(name, outlet)
     :shut(name) => :shut(name)
     :open(name) => :open(name)
