@@ -54,8 +54,9 @@ pub fn History.keep_total(edit self, take division: Division) {
   @today.totals[meter] = Total { liters: division.liters, division }
 }
 
-// Takes a late line that came on `date`. Only a routing can make another line bad, so only that
-// has the days gone through again at once. The other kinds wait for the day to close.
+// Takes a late line that came on `date`. Only a routing can make a loop or have an outlet of the
+// wrong kind, so only that has the days gone through again at once, and not if it just pipes a well
+// into a junction or a meter. The rest wait for the day to close.
 pub fn History.correct(
   edit self,
   date: time.Date,
@@ -101,7 +102,7 @@ pub fn History.correct(
           if not @was_added(used, then, minute) { fail @past[at].refusal(unknown_name(used)) }
         }
 
-        @rebuild(then, edit network)
+        if not network.has_well(name) or network.has_well(outlet) { @rebuild(then, edit network) }
         if network.could_be_too_deep() { @check_depths(then, date, network) }
       }
     }

@@ -160,6 +160,15 @@ test "a late change can't use a name before the minute when it's added" {
   expect adjusted([added, "2027-01-03 late 2027-01-02T12:00 {line}"]).is_empty()
 }
 
+test "a late routing of the wrong kinds is refused as it comes" {
+  (line, problem) = each(
+    ("route A B", "'B' is a well, so nothing can flow into it"),
+    ("route M N", "'M' is a meter, which ends its network and can't be routed"),
+    ("route A X", "there's no well, junction or meter named 'X'"),
+  )
+  expect adjusted(["2027-01-02 late 2027-01-01 {line}", "nonsense"]) == ["on 2027-01-01, {problem}"]
+}
+
 test "a late routing is judged with today's lines, and later lines are judged with it" {
   (j, k) = ("2027-01-01 junction J M", "2027-01-01 junction K M")
   (today, late) = ("2027-01-02 route K J", "2027-01-02 late 2027-01-01 route J K")

@@ -332,6 +332,10 @@ pub fn Network.find_meter(self, name: Str) -> Id {
 
 pub fn Network.find_well(self, name: Str) -> Id { @find_kind(name, :well) }
 
+pub fn Network.has_well(self, name: Str) -> Bool {
+  @ids.get(name) is some(id) and @nodes[id].kind is :well
+}
+
 // Takes on the tests, valves and pipes of the same network as late lines have corrected it.
 pub fn Network.correct_to(edit self, take corrected: Network) {
   require corrected.nodes.size == @nodes.size
