@@ -214,6 +214,91 @@ test "a day that's refused as it closes prints no adjustments" {
   ]) == [too_deep]
 }
 
+// A line of junctions from `{name}1` to `{name}{levels}`, or else a well or a meter.
+data Piece { name: Text, levels: Int }
+
+// The two long lines, a meter and the well just fit in 4,096 levels.
+const pieces: List<Piece> = [
+  Piece { name: "M", levels: 1 },
+  Piece { name: "N", levels: 1 },
+  Piece { name: "P", levels: 2047 },
+  Piece { name: "Q", levels: 2047 },
+  Piece { name: "R", levels: 1 },
+  Piece { name: "W", levels: 1 },
+]
+
+fn Piece.at(self, level: Int) -> Text { "{@name}{level}" }
+
+// From a half of a day on, one piece flows into an earlier one, so there are no loops.
+data Move { half: Int, piece: Int, outlet: Int }
+
+fn drawn_move(edit rng: random.Rng, half: Int) -> Move {
+  piece = 2 + rng.below(4)
+  Move { half, piece, outlet: if rng.below(3) > 0 { piece - 1 } else { rng.below(piece) } }
+}
+
+fn Move.line(self) -> Text {
+  (from, to) = (pieces[@piece], pieces[@outlet])
+  "2027-01-0{1 + @half / 2}T{if @half % 2 == 0 { "00" } else { "12" }}:00 "
+    + "route {from.at(1)} {to.at(to.levels)}"
+}
+
+// The meter that a piece leads to in that half of a day, and the level of its far end.
+fn depth_of(piece: Int, half: Int, moves: [Move]) -> (Int, Int) {
+  if piece < 2 { return (piece, 1) }
+  made = moves.filter(move => move.piece == piece and move.half <= half)
+  (meter, level) = depth_of(made.sorted_by(move => move.half).last()?.outlet else 0, half, moves)
+  (meter, level + pieces[piece].levels)
+}
+
+fn is_too_deep(day: Int, meter: Int, moves: [Move]) -> Bool {
+  [day * 2, day * 2 + 1].any(half => [2, 3, 4, 5].any(piece => {
+    (reached, level) = depth_of(piece, half, moves)
+    reached == meter and level > 4096
+  }))
+}
+
+test "a late line is refused just when it would put a total behind too many levels" {
+  set_time_limit(120s)
+  var rng = random.new(u64(each(0..30))), filter = Filter.new(shows_junctions: false, late: 7)
+  for at, piece in pieces {
+    for level in 1..=piece.levels {
+      outlet = if level == 1 { "M1" } else { piece.at(level - 1) }
+      _ = filter.output(
+        "2027-01-01 " + match at {
+          0..=1 => "meter {piece.at(1)}"
+          2..=4 => "junction {piece.at(level)} {outlet}"
+          else => "well {piece.at(1)} {outlet}"
+        }
+      )
+    }
+  }
+
+  var moves = List.filled_by(6, half => drawn_move(edit rng, half)), totals = List<(Int, Int)>()
+  for move in moves { _ = filter.output(move.line()) }
+  _ = filter.output("2027-01-04 shut W1")
+  for _ in 0..20 {
+    (move, day, meter) = (drawn_move(edit rng, rng.below(6)), rng.below(3), rng.below(2))
+    (line, new_moves, new_totals) = if rng.below(3) > 0 {
+      (move.line(), moves + [move], totals)
+    } else {
+      ("2027-01-0{1 + day} total {pieces[meter].at(1)} 5", moves, totals + [(day, meter)])
+    }
+
+    var next = copy filter
+    if new_totals.any(total => is_too_deep(total.0, total.1, new_moves)) {
+      expect next.output("2027-01-04 late {line}") fails BadLine { .. }
+    } else {
+      _ = next.output("2027-01-04 late {line}")
+      filter = next
+      moves = new_moves
+      totals = new_totals
+    }
+  }
+
+  filter.finish(_ => {})
+}
+
 // By the third day B is owed more than A, so dividing the first day again gives B its liter.
 const spare_liter: List<Text> = [
   "2027-01-01 well C M",
