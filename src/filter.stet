@@ -189,7 +189,7 @@ fn take_change(
   }
 
   network.apply(change, minute)
-  if edit history is some(kept) { kept.keep_change(change, date, minute) }
+  if edit history is some(kept) { kept.keep_change(change, date, minute, network) }
 }
 
 fn take_test(edit network: Network, well: Str, rate: Liters, verdict: Verdict) {

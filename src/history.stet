@@ -24,6 +24,7 @@ pub type History {
   today: Record = Record.new(),  // Without its tests, which the network has until the day ends.
   added: Map<Text, (time.Date, Minute)> = Map(),
   retired: Map<Text, (time.Date, Minute)> = Map(),  // By each well's first such line.
+  deep_meters: Set<Text> = Set(),  // No other meter's network has ever been too deep to trace.
   corrected_from: time.Date? = none,  // The earliest day that today's late lines are about.
 }
 
@@ -40,12 +41,19 @@ const last_minute = minutes_per_day - 1
 pub fn History.new(reach: Reach) -> History { History { reach } }
 
 // These two keep one of today's ordinary lines, which the network has already taken.
-pub fn History.keep_change(edit self, change: Change, date: time.Date, minute: Minute) {
+pub fn History.keep_change(
+  edit self,
+  change: Change,
+  date: time.Date,
+  minute: Minute,
+  network: Network,
+) {
   if change is :add_meter(name) | :add_junction(name, _) | :add_well(name, _) {
     @added[name] = (date, minute)
   }
 
   if change is :retire(well) and not @retired.has(well) { @retired[well] = (date, minute) }
+  if network.meter_deepened_by(change) is some(meter) { @deep_meters.add(meter) }
   @today.add_change(change, minute)
 }
 
@@ -103,7 +111,7 @@ pub fn History.correct(
         }
 
         if not network.has_well(name) or network.has_well(outlet) { @rebuild(then, edit network) }
-        if network.could_be_too_deep() { @check_depths(then, date, network) }
+        @check_depths(then, date, network)
       }
     }
     :test(well, rate, verdict) => {
@@ -119,7 +127,7 @@ pub fn History.correct(
       _ = network.find_meter(meter)
       @check_added(meter, then, last_minute)
       @past[at].record.set_total(meter, liters)
-      if network.could_be_too_deep() { @check_depths(then, then, network) }
+      if @deep_meters.has(meter) { @check_depths(then, then, network) }
     }
   }
 }
@@ -150,6 +158,9 @@ fn History.check_not_retired(self, name: Str, date: time.Date, minute: Minute) {
 
 // Fails if a past day from `first` to `last` has a total whose network is too deep to trace.
 fn History.check_depths(self, first: time.Date, last: time.Date, today: Network) {
+  days = @past[@place_of(first)..]
+  if not @deep_meters.any(meter => days.any(day => day.record.totals.has(meter))) { return }
+
   from = @place_of(@corrected_from else first)
   var network = @rewound(from, today)
   for day in @past[from..] {
@@ -158,6 +169,7 @@ fn History.check_depths(self, first: time.Date, last: time.Date, today: Network)
     if day.date < first { continue }
 
     for meter, _ in day.record.totals {
+      if not @deep_meters.has(meter) { continue }
       _ = network.trace(network.find_meter(meter)) catch bad { fail day.refusal(bad) }
     }
   }
@@ -183,7 +195,7 @@ pub fn History.update(edit self, edit network: Network) {
 
 // Takes the network through the days from `first` on again, with the late lines that they now have.
 fn History.rebuild(edit self, first: time.Date, edit network: Network) {
-  claim identical(self, History { ..old self, past: @past })
+  claim identical(self, History { ..old self, past: @past, deep_meters: @deep_meters })
   claim every well: Text { @carried(well) == (old self).carried(well) }
   claim network.clock <= max((old network).clock, @clock()) and network.has_meters_of(old network)
   claim if fails { identical(network, old network) }
@@ -192,11 +204,13 @@ fn History.rebuild(edit self, first: time.Date, edit network: Network) {
   var corrected = @rewound(from, network)
   for at in from..@past.size {
     edit day = @past[at]
-    day.record.replay(edit corrected) catch bad { fail day.refusal(bad) }
+    deepened = day.record.replay(edit corrected) catch bad { fail day.refusal(bad) }
+    @deep_meters.add_all(deepened)
     day.undo = corrected.undo_of_today()
   }
 
-  @today.replay(edit corrected) catch bad { fail bad_line("today, {bad.reason}") }
+  deepened = @today.replay(edit corrected) catch bad { fail bad_line("today, {bad.reason}") }
+  @deep_meters.add_all(deepened)
   for test in network.standing_tests() { corrected.record_test(test.well, test.rate, :accepted) }
 
   // allow(slow-guard): one look at each node costs less than the copy that was rewound.

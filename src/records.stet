@@ -77,8 +77,9 @@ pub fn Record.set_total(edit self, meter: Str, liters: Liters) {
   @totals.get_or_insert(meter, Total { liters }).liters = liters
 }
 
-// Takes the network from the end of the day before to the end of this one.
-pub fn Record.replay(self, edit network: Network) {
+// Takes the network from the end of the day before to the end of this one. Returns the meters that
+// it may have made too deep.
+pub fn Record.replay(self, edit network: Network) -> ignorable Set<Text> {
   claim network.clock <= @clock()
 
   // Whatever late lines have put in the day, a well is shut from its retirement on.
@@ -89,6 +90,7 @@ pub fn Record.replay(self, edit network: Network) {
     }
   }
 
+  var deepened = Set<Text>()
   network.start_next_day()
   for at, timed in @changes {
     invariant every done in @changes[..at] {
@@ -96,7 +98,9 @@ pub fn Record.replay(self, edit network: Network) {
     }
 
     network.apply(timed.change.borrowed(), timed.minute)
+    if network.meter_deepened_by(timed.change.borrowed()) is some(meter) { deepened.add(meter) }
   }
 
   for test in @tests { network.record_test(test.well, test.rate, :accepted) }
+  deepened
 }
