@@ -251,6 +251,10 @@ pub fn History.settle<E>(
   from = @place_of(@corrected_from.take() else return)
   var network = @rewound(from, today)
   for at in from..@past.size {
+    invariant every well: Text {
+      carries.of(well) - @carried(well) == (old carries).of(well) - (old self).carried(well)
+    }
+
     edit day = @past[at]
     day.record.replay(edit network) catch bad { never_bad(bad) }
 
