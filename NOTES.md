@@ -28,6 +28,7 @@ reading is in the output, but no figure changes, and so it has no adjustment.
 14. Once a test is struck out, no total is divided by it. No late line brings it back.
 15. Every total that's taken gets at least one share or unallocated row when its day closes without
     a bad line.
+16. A stream that's accepted with one DAYS gives the same output with any larger DAYS.
 
 ## Other rules
 - Every day has 24 hours. There are no time zones or clock changes.

@@ -117,6 +117,9 @@ examples/late.txt ends by saying that B was shut a week before:
     2027-01-09 adjust 2027-01-02 share A +44 via=sales now=177
     2027-01-09 adjust 2027-01-02 share B -44 via=sales now=23
 
+A stream that's accepted with one DAYS gives the same output with any larger DAYS. A larger one takes
+more memory, and hardly any more time.
+
 DATE is the current day, with no time. LINE is dated 1 to DAYS days earlier, even on a day that had
 no lines. Late lines are copied through, even totals, and each corrects the record as earlier ones
 left it:
@@ -184,10 +187,11 @@ Proved, about a line as it's read:
 The other proofs begin at a line that has been parsed, and end where a total's shares are handed over
 to be printed.
 
-They have one gap in the middle. A late line has the whole network rebuilt from the lines that were
-kept, and later days carry on from the result. That rebuilding is only tested. So once a stream has
-had a late line, it's only tested that the hours, pipes, tests and retirements match its lines, even
-for wells that no late line names. The proofs about dividing a total hold either way.
+They have one gap in the middle. A late line has the whole network rebuilt: it's rewound to the day
+that the line is about, and taken through the lines that were kept since. Later days carry on from the
+result. That rebuilding is only tested. So once a stream has had a late line, it's only tested that
+the hours, pipes, tests and retirements match its lines, even for wells that no late line names. The
+proofs about dividing a total hold either way.
 
 Proved, about the network and its hours:
 
@@ -210,8 +214,8 @@ Proved, about a retired well:
 - Its `retire` line shuts it from that minute, and changes no other hours, pipes or tests.
 - No ordinary line opens it again, that day or later, so from that minute none of its oil reaches a
   meter.
-- No late line does either, as long as the rebuilding includes the `retire` line. That it does
-  include it is only tested.
+- No late line does either, as long as rewinding only undoes a retirement whose `retire` line is then
+  gone through again. That is only tested.
 
 Proved, about dividing any total with any carries:
 
@@ -249,6 +253,8 @@ Proved, about late lines:
 Only tested:
 
 - Keeping each day's lines, shares and remainders for DAYS days, and what each late line does to them.
+- That a larger DAYS gives the same output.
+- That no late line brings back a test that was struck out, or matches one.
 - That every total that's affected is divided again, and that one isn't affected by a change to a
   well that was shut all day.
 - That a day's rows plus its adjustments come to its new figures, and the order of the adjustments.
@@ -256,8 +262,8 @@ Only tested:
   and every total has a share or an unallocated row.
 - That a late `open` from the minute of a retirement on is refused as it comes, and that all the
   other rows and adjustments are as if the well had only been shut.
-- Parsing, and which other lines and days are refused, including a routing that would make a loop.
-  The proofs would still hold if a good line were refused.
+- Parsing, and which other lines and days are refused, including a routing that would make a loop and
+  a late line that would make a day too deep. The proofs would still hold if a good line were refused.
 - Which junctions each row is put behind, and how a rerouted well's minutes are split among its rows.
 - That every line of the input is read, that a day closes at the end of it and its rows come out at
   once, and that each total gets its own set of rows, in order.
@@ -268,7 +274,8 @@ who gets each spare liter. With late lines, the model works each past day out af
 corrected record, and holds its rows plus its adjustments to the same rules. Other tests cut a feed
 off at every byte of a line, and put a CR at every place in one. Others build up carries of three and
 five liters, and see repayment follow. No limit on a carry is proved, and nor is how soon it's repaid.
-A script retires half of 10,000 wells, and compares the output with that for shutting them.
+A script retires half of 10,000 wells, and compares the output with that for shutting them. Two more
+time each kind of late line, with a small and a large DAYS, and on each side of 4,094 junctions.
 
 Overflow, indexes and the depth of the network are checked at run time. The proofs don't rule out a
 panic or a run that never ends.
@@ -280,8 +287,11 @@ So moving 2,000 wells to a new header every minute of a day takes 850 MB. A reti
 as much time and memory as a shut one.
 
 With `--late`, the lines and shares of the last DAYS days are kept too, at about 250 bytes a row.
-5,000 wells with `--late 60` take about 90 MB, however long the stream is. A day with 200 late tests,
-shutdowns or totals then adds under a second, and one with 200 late routings about two. Each day with
-late lines goes through all the kept days' lines again, and so does each late routing, so choose DAYS
-no larger than you need. With over 4,094 junctions, each late routing also has the depth of every day
-since checked, and 200 of them take about 15 seconds.
+5,000 wells with `--late 60` take about 90 MB, however long the stream is, and with `--late 365` about
+500 MB.
+
+The time that late lines add depends on how far back they reach, and not on DAYS. When a day closes,
+the days since the earliest that it corrects are gone through again. Each late routing of a junction
+also has the days since its own gone through at once. In that field, 200 late lines of any kind that
+reach back 60 days add under a second. If a meter's network has ever been 4,096 levels deep, its late
+totals and all late routings are slower, since each has the depth of that meter's days checked.

@@ -17,7 +17,7 @@ data Day {
 }
 
 pub type Filter {
-  network: Network,  // Late tests, shutdowns and openings reach it by the time the day closes.
+  network: Network,  // Late lines may not reach it until the day closes.
   carries: Carries,
   today: Day?,
   history: History?,  // Kept only if late lines are allowed.

@@ -39,6 +39,9 @@ import ./rows
 // one undoes it, an accepted test goes after its day's others, a rejected one strikes out the
 // well's accepted tests of that date and rate, and a total replaces any that its meter had.
 //
+// A larger DAYS takes more memory. The time that late lines add depends on how far back they reach,
+// and not on DAYS.
+//
 // When the current day closes, each past total that's affected is divided again, oldest first, and
 // each figure that changed gets a row. THEN is the corrected day, and CHANGE is signed:
 //

@@ -1,5 +1,5 @@
 #!/bin/sh
-# Checks that late lines take $PROGRAM no longer in a field that has junctions enough to be too deep.
+# Checks that late lines take $PROGRAM no longer in a field with junctions enough to be too deep.
 set -e
 . "$(dirname "$0")/timing.sh"
 

@@ -6,7 +6,9 @@ set -e
 # Ten years of 500 wells, with 50 shut and opened each day, and a late test for the day before.
 awk "$dates"'BEGIN {
   print date(0), "meter M"
-  for (w = 0; w < 500; w++) print date(0), "well W" w, "M\n" date(0), "test W" w, 900 + w, "accepted"
+  for (w = 0; w < 500; w++) {
+    print date(0), "well W" w, "M\n" date(0), "test W" w, 900 + w, "accepted"
+  }
   for (day = 0; day < 3650; day++) {
     for (n = 0; n < 50; n++) print date(day) "T06:00 shut W" (day + n * 10) % 500
     for (n = 0; n < 50; n++) print date(day) "T09:00 open W" (day + n * 10) % 500
