@@ -1342,3 +1342,261 @@ test "a late rejection can't match a test that was struck out on its own day" wi
     }
   })
 }
+
+test "a new late total of zero gets no adjustment, and can be corrected again" with scenarios {
+  input = """
+    2027-01-01 total M 300
+    2027-01-02 close
+    2027-01-03 late 2027-01-02 total M 0
+    2027-01-04 late 2027-01-02 total M 30
+
+    """
+  output = """
+    2027-01-01 share A 200 via=M open=24:00 test=200 carry=+0.000
+    2027-01-01 share B 100 via=M open=24:00 test=100 carry=+0.000
+    2027-01-02 close
+    2027-01-03 late 2027-01-02 total M 0
+    2027-01-04 late 2027-01-02 total M 30
+    2027-01-04 adjust 2027-01-02 share A +20 via=M now=20
+    2027-01-04 adjust 2027-01-02 share B +10 via=M now=10
+
+    """
+  with_tool(() => {
+    expect run_command("--late 5", input: tested_pair + input)
+      == CommandResult { stdout: tested_pair + output }
+  })
+}
+
+test "two junctions that swap places within a day have rows for both ways" with scenarios {
+  input = """
+    2027-01-01 meter M
+    2027-01-01 junction J M
+    2027-01-01 junction K M
+    2027-01-01 well A J
+    2027-01-01 well B K
+    2027-01-01 test A 200 accepted
+    2027-01-01 test B 100 accepted
+    2027-01-01 route J K
+    2027-01-01T06:00 route J M
+    2027-01-01T06:00 route K J
+    2027-01-01 total M 1200
+    2027-01-02T12:00 shut K
+    2027-01-02 total M 250
+
+    """
+  output = """
+    2027-01-01 meter M
+    2027-01-01 junction J M
+    2027-01-01 junction K M
+    2027-01-01 well A J
+    2027-01-01 well B K
+    2027-01-01 test A 200 accepted
+    2027-01-01 test B 100 accepted
+    2027-01-01 route J K
+    2027-01-01T06:00 route J M
+    2027-01-01T06:00 route K J
+    2027-01-01 subtotal J 900 via=M
+    2027-01-01 subtotal K 300 via=M/J
+    2027-01-01 share B 300 via=M/J/K open=18:00 test=100 carry=+0.000
+    2027-01-01 share A 600 via=M/J open=18:00 test=200 carry=+0.000
+    2027-01-01 subtotal K 300 via=M
+    2027-01-01 subtotal J 200 via=M/K
+    2027-01-01 share A 200 via=M/K/J open=06:00 test=200 carry=+0.000
+    2027-01-01 share B 100 via=M/K open=06:00 test=100 carry=+0.000
+    2027-01-02T12:00 shut K
+    2027-01-02 subtotal J 250 via=M
+    2027-01-02 subtotal K 50 via=M/J
+    2027-01-02 share B 50 via=M/J/K open=12:00 test=100 carry=+0.000
+    2027-01-02 share A 200 via=M/J open=24:00 test=200 carry=+0.000
+
+    """
+  with_tool(() => {
+    expect run_command("--junctions", input: input) == CommandResult { stdout: output }
+  })
+}
+
+test "late routings of a well and a junction are settled together, and today's tests stand"
+    with scenarios {
+  input = """
+    2027-01-01 meter M
+    2027-01-01 meter N
+    2027-01-01 junction J M
+    2027-01-01 junction K M
+    2027-01-01 well A J
+    2027-01-01 well B M
+    2027-01-01 well C N
+    2027-01-01 test A 200 accepted
+    2027-01-01 test B 100 accepted
+    2027-01-01 test C 100 accepted
+    2027-01-01 total M 300
+    2027-01-02 total M 300
+    2027-01-02 total N 200
+    2027-01-03 test A 300 accepted
+    2027-01-03 test A 900 accepted
+    2027-01-03 late 2027-01-01T12:00 route B N
+    2027-01-03 late 2027-01-02 route J K
+    2027-01-03 test A 900 rejected
+    2027-01-03 total M 310
+
+    """
+  output = """
+    2027-01-01 meter M
+    2027-01-01 meter N
+    2027-01-01 junction J M
+    2027-01-01 junction K M
+    2027-01-01 well A J
+    2027-01-01 well B M
+    2027-01-01 well C N
+    2027-01-01 test A 200 accepted
+    2027-01-01 test B 100 accepted
+    2027-01-01 test C 100 accepted
+    2027-01-01 subtotal J 200 via=M
+    2027-01-01 share A 200 via=M/J open=24:00 test=200 carry=+0.000
+    2027-01-01 subtotal K 0 via=M
+    2027-01-01 share B 100 via=M open=24:00 test=100 carry=+0.000
+    2027-01-02 subtotal J 200 via=M
+    2027-01-02 share A 200 via=M/J open=24:00 test=200 carry=+0.000
+    2027-01-02 subtotal K 0 via=M
+    2027-01-02 share B 100 via=M open=24:00 test=100 carry=+0.000
+    2027-01-02 share C 200 via=N open=24:00 test=100 carry=+0.000
+    2027-01-03 test A 300 accepted
+    2027-01-03 test A 900 accepted
+    2027-01-03 late 2027-01-01T12:00 route B N
+    2027-01-03 late 2027-01-02 route J K
+    2027-01-03 test A 900 rejected
+    2027-01-03 adjust 2027-01-01 subtotal J +40 via=M now=240
+    2027-01-03 adjust 2027-01-01 share A +40 via=M/J now=240
+    2027-01-03 adjust 2027-01-01 share B -40 via=M now=60
+    2027-01-03 adjust 2027-01-02 subtotal J -200 via=M now=0
+    2027-01-03 adjust 2027-01-02 share A -200 via=M/J now=0
+    2027-01-03 adjust 2027-01-02 subtotal K +300 via=M now=300
+    2027-01-03 adjust 2027-01-02 subtotal J +300 via=M/K now=300
+    2027-01-03 adjust 2027-01-02 share A +300 via=M/K/J now=300
+    2027-01-03 adjust 2027-01-02 share B -100 via=M now=0
+    2027-01-03 adjust 2027-01-02 share B +100 via=N now=100
+    2027-01-03 adjust 2027-01-02 share C -100 via=N now=100
+    2027-01-03 subtotal K 310 via=M
+    2027-01-03 subtotal J 310 via=M/K
+    2027-01-03 share A 310 via=M/K/J open=24:00 test=300 carry=+0.000
+
+    """
+  with_tool(() => {
+    expect run_command("--junctions --late 5", input: input) == CommandResult { stdout: output }
+  })
+}
+
+test "an earlier late opening lasts until the retirement, and gives the well no later rows"
+    with scenarios {
+  input = """
+    2027-01-01T06:00 shut B
+    2027-01-01 total M 225
+    2027-01-02T12:00 retire B
+    2027-01-02 total M 250
+    2027-01-03 total M 200
+    2027-01-04 late 2027-01-02 open B
+    2027-01-04 total M 200
+
+    """
+  output = """
+    2027-01-01T06:00 shut B
+    2027-01-01 share A 200 via=M open=24:00 test=200 carry=+0.000
+    2027-01-01 share B 25 via=M open=06:00 test=100 carry=+0.000
+    2027-01-02T12:00 retire B
+    2027-01-02 share A 250 via=M open=24:00 test=200 carry=+0.000
+    2027-01-03 share A 200 via=M open=24:00 test=200 carry=+0.000
+    2027-01-04 late 2027-01-02 open B
+    2027-01-04 adjust 2027-01-02 share A -50 via=M now=200
+    2027-01-04 adjust 2027-01-02 share B +50 via=M now=50
+    2027-01-04 share A 200 via=M open=24:00 test=200 carry=+0.000
+
+    """
+  with_tool(() => {
+    expect run_command("--late 5", input: tested_pair + input)
+      == CommandResult { stdout: tested_pair + output }
+  })
+}
+
+test "a late rejection strikes out late tests too, and a test that's accepted afterwards stands"
+    with scenarios {
+  input = """
+    2027-01-05 test B 400 accepted
+    2027-01-05 total M 600
+    2027-01-06 late 2027-01-05 test B 400 accepted
+    2027-01-06 late 2027-01-05 test B 400 rejected
+    2027-01-06 total M 300
+    2027-01-07 late 2027-01-06T09:00 test B 400 accepted
+    2027-01-07 total M 300
+
+    """
+  output = """
+    2027-01-05 test B 400 accepted
+    2027-01-05 share A 200 via=M open=24:00 test=200 carry=+0.000
+    2027-01-05 share B 400 via=M open=24:00 test=400 carry=+0.000
+    2027-01-06 late 2027-01-05 test B 400 accepted
+    2027-01-06 late 2027-01-05 test B 400 rejected
+    2027-01-06 adjust 2027-01-05 share A +200 via=M now=400
+    2027-01-06 adjust 2027-01-05 share B -200 via=M now=200
+    2027-01-06 share A 200 via=M open=24:00 test=200 carry=+0.000
+    2027-01-06 share B 100 via=M open=24:00 test=100 carry=+0.000
+    2027-01-07 late 2027-01-06T09:00 test B 400 accepted
+    2027-01-07 adjust 2027-01-06 share A -100 via=M now=100
+    2027-01-07 adjust 2027-01-06 share B +100 via=M now=200
+    2027-01-07 share A 100 via=M open=24:00 test=200 carry=+0.000
+    2027-01-07 share B 200 via=M open=24:00 test=400 carry=+0.000
+
+    """
+  with_tool(() => {
+    expect run_command("--late 1", input: tested_pair + input)
+      == CommandResult { stdout: tested_pair + output }
+  })
+}
+
+test "a late routing can't use a junction before the minute when it's added" with scenarios {
+  input = """
+    2027-01-01 total M 300
+    2027-01-02T12:00 junction J M
+    2027-01-03 late 2027-01-02T12:00 route A J
+    2027-01-03 late 2027-01-02T11:59 route B J
+    2027-01-03 total M 300
+
+    """
+  output = """
+    2027-01-01 share A 200 via=M open=24:00 test=200 carry=+0.000
+    2027-01-01 share B 100 via=M open=24:00 test=100 carry=+0.000
+    2027-01-02T12:00 junction J M
+    2027-01-03 late 2027-01-02T12:00 route A J
+
+    """
+  problem = "line 9: on 2027-01-02, there's no well, junction or meter named 'J'"
+  with_tool(() => {
+    expect run_command("--late 5", input: tested_pair + input) == CommandResult {
+      exit_code: 1,
+      stdout: tested_pair + output,
+      stderr: "wellshare: {problem}\n",
+    }
+  })
+}
+
+test "a late routing into a well is refused, and its day adjusts nothing" with scenarios {
+  input = """
+    2027-01-01 total M 300
+    2027-01-02 late 2027-01-01 total M 600
+    2027-01-02 late 2027-01-01T08:00 route A B
+    2027-01-02 total M 300
+
+    """
+  output = """
+    2027-01-01 share A 200 via=M open=24:00 test=200 carry=+0.000
+    2027-01-01 share B 100 via=M open=24:00 test=100 carry=+0.000
+    2027-01-02 late 2027-01-01 total M 600
+
+    """
+  problem = "line 8: on 2027-01-01, 'B' is a well, so nothing can flow into it"
+  with_tool(() => {
+    expect run_command("--late 5", input: tested_pair + input) == CommandResult {
+      exit_code: 1,
+      stdout: tested_pair + output,
+      stderr: "wellshare: {problem}\n",
+    }
+  })
+}
