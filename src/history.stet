@@ -3,10 +3,12 @@
 // It keeps their lines, and what it takes to undo them. To work out a day's network, it rewinds a
 // copy of today's and goes through the lines again, so the days before that one cost no time. A
 // copy of the network for each day would take far more memory.
+part history/late_lines
+
 import time
 import ./adjustments
 import ./divisions { Division, Total }
-import ./entries { BadLine, Change, Correction, Liters, Minute, bad_line, minutes_per_day }
+import ./entries { BadLine, Change, Correction, Liters, Minute, Verdict, bad_line, minutes_per_day }
 import ./network { Network, Undo, unknown_name }
 import ./records { Record }
 import ./rows
@@ -15,6 +17,14 @@ import ./sharing { Carries }
 // How many days back a late line can go.
 pub type Reach = Int where 1 <= it <= 9999
 
+data When { date: time.Date, minute: Minute }
+
+When is Ordered
+
+When is Shown {
+  fn text(self) -> Text { "{@date}T{rows.hours_and_minutes(@minute)}" }
+}
+
 // `undo` is for the day as the network last went through it, which may be without some late lines.
 type PastDay { date: time.Date, record: Record = Record.new(), undo: Undo = Undo.new() }
 
@@ -22,9 +32,9 @@ pub type History {
   reach: Reach,
   past: List<PastDay> = [],      // Oldest first. A day with no lines is left out.
   today: Record = Record.new(),  // Without its tests, which the network has until the day ends.
-  added: Map<Text, (time.Date, Minute)> = Map(),
-  retired: Map<Text, (time.Date, Minute)> = Map(),  // By each well's first such line.
-  deep_meters: Set<Text> = Set(),  // No other meter's network has ever been too deep to trace.
+  added: Map<Text, When> = Map(),
+  retired: Map<Text, When> = Map(),   // By each well's first such line.
+  deep_meters: Set<Text> = Set(),     // No other meter's network has ever been too deep to trace.
   corrected_from: time.Date? = none,  // The earliest day that today's late lines are about.
 }
 
@@ -35,8 +45,6 @@ pub spec fn History.has_late_lines(self) -> Bool { @corrected_from is not none }
 
 // What the past days' totals have added to the well's carry.
 spec fn History.carried(self, well: Str) -> Int { @past.sum(day => day.record.carried(well)) }
-
-const last_minute = minutes_per_day - 1
 
 pub fn History.new(reach: Reach) -> History { History { reach } }
 
@@ -49,10 +57,10 @@ pub fn History.keep_change(
   network: Network,
 ) {
   if change is :add_meter(name) | :add_junction(name, _) | :add_well(name, _) {
-    @added[name] = (date, minute)
+    @added[name] = When { date, minute }
   }
 
-  if change is :retire(well) and not @retired.has(well) { @retired[well] = (date, minute) }
+  if change is :retire(well) and not @retired.has(well) { @retired[well] = When { date, minute } }
   if network.meter_deepened_by(change) is some(meter) { @deep_meters.add(meter) }
   @today.add_change(change, minute)
 }
@@ -62,120 +70,12 @@ pub fn History.keep_total(edit self, take division: Division) {
   @today.totals[meter] = Total { liters: division.liters, division }
 }
 
-// Takes a late line that came on `date`. Only a routing can make a loop or have an outlet of the
-// wrong kind, so only that has the days gone through again at once, and not if it just pipes a well
-// into a junction or a meter. The rest wait for the day to close.
-pub fn History.correct(
-  edit self,
-  date: time.Date,
-  then: time.Date,
-  correction: Correction,
-  edit network: Network,
-) {
-  claim if succeeds {
-    then < date and date.day_number() - then.day_number() <= @reach
-  }
-
-  claim if succeeds { @has_late_lines() }
-
-  // What a total added to the carries is remembered until it's divided again.
-  claim every well: Text { @carried(well) == (old self).carried(well) }
-  claim @clock() == (old self).clock()
-  claim network.clock <= max((old network).clock, @clock()) and network.has_meters_of(old network)
-  claim (not History.rebuild returned _ and identical(network, old network))
-    or (last History.rebuild(_, _, updated) returned _ and identical(network, updated))
-
-  if then >= date {
-    fail bad_line("a late line has to be for a day before {date}")
-  }
-
-  if days_between(then, date) > @reach {
-    fail bad_line("{then} is too long before {date} for --late {@reach}")
-  }
-
-  at = @place_of(then)
-  if @past.get(at)?.date != then { @past.insert(at, PastDay { date: then }) }
-
-  @corrected_from = min(then, @corrected_from else then)
-
-  match correction {
-    :change(change, minute) => {
-      @past[at].record.add_change(change, minute)
-      if change is :shut(name) | :open(name) {
-        _ = network.find(name)
-        @check_added(name, then, minute)
-        if change is :open(_) { @check_not_retired(name, then, minute) }
-      } else if change is :route(name, outlet) {
-        for used in [name, outlet] {
-          if not @was_added(used, then, minute) { fail @past[at].refusal(unknown_name(used)) }
-        }
-
-        if not network.has_well(name) or network.has_well(outlet) { @rebuild(then, edit network) }
-        @check_depths(then, date, network)
-      }
-    }
-    :test(well, rate, verdict) => {
-      _ = network.find_well(well)
-      @check_added(well, then, last_minute)
-      if verdict is :accepted {
-        @past[at].record.add_test(well, rate)
-      } else if not @past[at].record.strike_tests(well, rate) {
-        fail bad_line("'{well}' has no accepted test of {rate} on {then} to strike out")
-      }
-    }
-    :total(meter, liters) => {
-      _ = network.find_meter(meter)
-      @check_added(meter, then, last_minute)
-      @past[at].record.set_total(meter, liters)
-      if @deep_meters.has(meter) { @check_depths(then, then, network) }
-    }
-  }
-}
-
 fn days_between(first: time.Date, last: time.Date) -> Int { last.day_number() - first.day_number() }
 
 // How many of the past days are before this date.
 fn History.place_of(self, date: time.Date) -> Int { @past.partition_point(day => day.date < date) }
 
-fn History.was_added(self, name: Str, date: time.Date, minute: Minute) -> Bool {
-  @added.get(name) is some(when) and when <= (date, minute)
-}
-
-fn History.check_added(self, name: Str, date: time.Date, minute: Minute) {
-  if not @was_added(name, date, minute) {
-    (added_on, added_at) = @added[name]
-    fail bad_line("'{name}' wasn't added until {added_on}T{rows.hours_and_minutes(added_at)}")
-  }
-}
-
-fn History.check_not_retired(self, name: Str, date: time.Date, minute: Minute) {
-  (retired_on, retired_at) = @retired.get(name) else return
-  if (retired_on, retired_at) <= (date, minute) {
-    when = "{retired_on}T{rows.hours_and_minutes(retired_at)}"
-    fail bad_line("'{name}' was retired at {when}, so it can't be opened from then on")
-  }
-}
-
-// Fails if a past day from `first` to `last` has a total whose network is too deep to trace.
-fn History.check_depths(self, first: time.Date, last: time.Date, today: Network) {
-  days = @past[@place_of(first)..]
-  if not @deep_meters.any(meter => days.any(day => day.record.totals.has(meter))) { return }
-
-  from = @place_of(@corrected_from else first)
-  var network = @rewound(from, today)
-  for day in @past[from..] {
-    if day.date > last { break }
-    day.record.replay(edit network)
-    if day.date < first { continue }
-
-    for meter, _ in day.record.totals {
-      if not @deep_meters.has(meter) { continue }
-      _ = network.trace(network.find_meter(meter)) catch bad { fail day.refusal(bad) }
-    }
-  }
-}
-
-fn PastDay.refusal(self, bad: BadLine) -> BadLine { bad_line("on {@date}, {bad.reason}") }
+fn on_day(date: time.Date, bad: BadLine) -> BadLine { bad_line("on {date}, {bad.reason}") }
 
 // The network as it was before the past day at `from`, given today's.
 fn History.rewound(self, from: Int, today: Network) -> Network {
@@ -204,7 +104,7 @@ fn History.rebuild(edit self, first: time.Date, edit network: Network) {
   var corrected = @rewound(from, network)
   for at in from..@past.size {
     edit day = @past[at]
-    deepened = day.record.replay(edit corrected) catch bad { fail day.refusal(bad) }
+    deepened = day.record.replay(edit corrected) catch bad { fail on_day(day.date, bad) }
     @deep_meters.add_all(deepened)
     day.undo = corrected.undo_of_today()
   }

@@ -262,7 +262,7 @@ pub fn Network.apply(edit self, change: Change, minute: Minute) {
     :add_meter(name) => _ = @add(name, :meter)
     :add_junction(name, outlet) => @add_piped(name, :junction, outlet, minute)
     :add_well(name, outlet) => @add_piped(name, :well, outlet, minute)
-    :route(name, outlet) => @reroute(@find(name), @find_outlet(outlet), minute)
+    :route(name, outlet) => @reroute(name, outlet, minute)
     :shut(name) => @set_open(@find(name), false, minute)
     :open(name) => {
       if @retired.has(name) { fail bad_line("'{name}' is retired, so it can't be opened") }
@@ -531,7 +531,7 @@ fn Network.trace_from(self, id: Id, piped: Minutes, clear: Minutes) -> Branch {
   branches.junction(node.name, inlets)
 }
 
-pub fn Network.find(self, name: Str) -> Id { @ids.get(name) else fail unknown_name(name) }
+fn Network.find(self, name: Str) -> Id { @ids.get(name) else fail unknown_name(name) }
 
 pub fn unknown_name(name: Str) -> BadLine {
   bad_line("there's no well, junction or meter named '{name}'")
@@ -554,6 +554,16 @@ fn Network.find_outlet(self, name: Str) -> Id {
   }
 
   id
+}
+
+// The two ends of a routing, which have to be of kinds that a pipe can join.
+pub fn Network.find_route(self, name: Str, outlet: Str) -> (Id, Id) {
+  (from, to) = (@find(name), @find_outlet(outlet))
+  if @nodes[from].kind is :meter {
+    fail bad_line("'{name}' is a meter, which ends its network and can't be routed")
+  }
+
+  (from, to)
 }
 
 fn Network.add(edit self, name: Str, kind: Kind) -> Id {
@@ -592,17 +602,12 @@ fn Network.add_piped(edit self, name: Str, kind: Kind, outlet_name: Str, minute:
   @pipe(id, outlet, minute)
 }
 
-fn Network.reroute(edit self, id: Id, outlet: Id, minute: Minute) {
+fn Network.reroute(edit self, name: Str, outlet_name: Str, minute: Minute) {
   proved require minute >= @clock
-  proved require @node(outlet) is some(to) and to.kind is not :well
 
-  name = @nodes[id].name
-  if @nodes[id].kind is :meter {
-    fail bad_line("'{name}' is a meter, which ends its network and can't be routed")
-  }
-
+  (id, outlet) = @find_route(name, outlet_name)
   if @leads_to(outlet, id) {
-    fail bad_line("routing '{name}' into '{@nodes[outlet].name}' would make a loop")
+    fail bad_line("routing '{name}' into '{outlet_name}' would make a loop")
   }
 
   @pipe(id, outlet, minute)
