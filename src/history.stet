@@ -77,10 +77,28 @@ fn History.place_of(self, date: time.Date) -> Int { @past.partition_point(day =>
 
 fn on_day(date: time.Date, bad: BadLine) -> BadLine { bad_line("on {date}, {bad.reason}") }
 
-// The network as it was before the past day at `from`, given today's.
-fn History.rewound(self, from: Int, today: Network) -> Network {
+// Rewinds a copy of today's network to the start of `first`, and takes it through the past days
+// from then on, as far as `last` if that's given. Each is visited with the network as it ended that
+// day.
+fn History.replay<E>(
+  edit self,
+  first: time.Date,
+  last: time.Date?,
+  today: Network,
+  visit: fn(edit PastDay, Network) fails E | BadLine,
+) -> ignorable Network {
+  from = @place_of(first)
   var network = today.at_start_of_day()
   for day in reverse @past[from..] { network.rewind(day.undo) }
+
+  for at in from..@past.size {
+    edit day = @past[at]
+    if last is some(date) and day.date > date { break }
+    deepened = day.record.replay(edit network) catch bad { fail on_day(day.date, bad) }
+    @deep_meters.add_all(deepened)
+    visit(edit day, network)
+  }
+
   network
 }
 
@@ -100,14 +118,9 @@ fn History.rebuild(edit self, first: time.Date, edit network: Network) {
   claim network.clock <= max((old network).clock, @clock()) and network.has_meters_of(old network)
   claim if fails { identical(network, old network) }
 
-  from = @place_of(first)
-  var corrected = @rewound(from, network)
-  for at in from..@past.size {
-    edit day = @past[at]
-    deepened = day.record.replay(edit corrected) catch bad { fail on_day(day.date, bad) }
-    @deep_meters.add_all(deepened)
-    day.undo = corrected.undo_of_today()
-  }
+  var corrected = @replay(first, last: none, network, (edit day, replayed) => {
+    day.undo = replayed.undo_of_today()
+  })
 
   deepened = @today.replay(edit corrected) catch bad { fail bad_line("today, {bad.reason}") }
   @deep_meters.add_all(deepened)
@@ -148,23 +161,21 @@ pub fn History.settle<E>(
       and total.division == after
   }
 
-  from = @place_of(@corrected_from.take() else return)
-  var network = @rewound(from, today)
-  for at in from..@past.size {
+  first = @corrected_from.take() else return
+  @replay(first, last: none, today, (edit day, network) => {
     invariant every well: Text {
       carries.of(well) - @carried(well) == (old carries).of(well) - (old self).carried(well)
     }
 
-    edit day = @past[at]
-    day.record.replay(edit network) catch bad { never_bad(bad) }
-
     writer = adjustments.Writer { date, then: day.date, network, shows_junctions }
     for meter, edit total in day.record.totals {
-      tree = network.trace(network.find_meter(meter)) catch bad { never_bad(bad) }
+      tree = network.trace(network.find_meter(meter))
       if not total.is_affected(tree) { continue }
       before = total.divide_again(tree, edit carries)
       writer.write(before, total.division else panic("it's just been divided"), print)
     }
+  }) catch BadLine(bad) {
+    panic("each line was checked as it came, and yet {bad.reason}")
   }
 }
 
@@ -176,8 +187,4 @@ pub fn History.end_day(edit self, date: time.Date, network: Network) {
   record = replace(edit @today, Record.new())
   @past.push(PastDay { date, record, undo: network.undo_of_today() })
   @past.remove_range(0, @past.partition_point(day => days_between(day.date, date) >= @reach))
-}
-
-fn never_bad(bad: BadLine) -> never {
-  panic("each line was checked as it came, and yet {bad.reason}")
 }

@@ -32,7 +32,7 @@ pub fn History.correct(
       match change {
         :shut(name) => @correct_shut(name, when)
         :open(name) => @correct_open(name, when)
-        :route(name, outlet) => @correct_route(name, outlet, when, date, edit network)
+        :route(name, outlet) => @correct_route(name, outlet, when, edit network)
         else => panic("no other change can be late")
       }
     }
@@ -55,14 +55,7 @@ fn History.correct_open(edit self, name: Str, when: When) {
   @add_late_change(:open(name), when)
 }
 
-fn History.correct_route(
-  edit self,
-  name: Str,
-  outlet: Str,
-  when: When,
-  today: time.Date,
-  edit network: Network,
-) {
+fn History.correct_route(edit self, name: Str, outlet: Str, when: When, edit network: Network) {
   // A routing is refused in the words that an ordinary one would have been, on its own day.
   for used in [name, outlet] {
     @check_added(used, when) catch _ { fail on_day(when.date, unknown_name(used)) }
@@ -74,7 +67,7 @@ fn History.correct_route(
   // Moving a junction can make a loop on any day since, and changes which later lines would, so
   // the network has to take it at once. Nothing flows into a well, so moving one can wait.
   if not network.has_well(name) { @rebuild(when.date, edit network) }
-  @check_depths(when.date, today, network)
+  @check_depths(when.date, last: none, network)
 }
 
 fn History.correct_test(
@@ -100,7 +93,7 @@ fn History.correct_total(edit self, meter: Str, liters: Liters, then: time.Date,
   @check_added(meter, end_of(then))
   at = @reopen(then)
   @past[at].record.set_total(meter, liters)
-  if @deep_meters.has(meter) { @check_depths(then, then, network) }
+  if @deep_meters.has(meter) { @check_depths(then, last: then, network) }
 }
 
 fn History.add_late_change(edit self, change: Change, when: When) {
@@ -135,21 +128,20 @@ fn History.check_added(self, name: Str, when: When) {
   if when < added { fail bad_line("'{name}' wasn't added until {added}") }
 }
 
-// Fails if a past day from `first` to `last` has a total whose network is too deep to trace.
-fn History.check_depths(self, first: time.Date, last: time.Date, today: Network) {
+// Fails if a past day from `first` on, as far as `last` if that's given, has a total whose network
+// is too deep to trace.
+fn History.check_depths(edit self, first: time.Date, last: time.Date?, today: Network) {
   days = @past[@place_of(first)..]
   if not @deep_meters.any(meter => days.any(day => day.record.totals.has(meter))) { return }
 
-  from = @place_of(@corrected_from else first)
-  var network = @rewound(from, today)
-  for day in @past[from..] {
-    if day.date > last { break }
-    day.record.replay(edit network)
-    if day.date < first { continue }
-
+  // Today's network may not have had the late routings of wells yet, and one from before `first`
+  // can still count. Rewinding only undoes what it has had, so this starts from the earliest.
+  deep_meters = @deep_meters
+  @replay(@corrected_from else first, last, today, (edit day, network) => {
+    if day.date < first { return }
     for meter, _ in day.record.totals {
-      if not @deep_meters.has(meter) { continue }
+      if not deep_meters.has(meter) { continue }
       _ = network.trace(network.find_meter(meter)) catch bad { fail on_day(day.date, bad) }
     }
-  }
+  })
 }
