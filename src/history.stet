@@ -9,7 +9,7 @@ import time
 import ./adjustments
 import ./divisions { Division, Total }
 import ./entries { BadLine, Change, Correction, Liters, Minute, Verdict, bad_line, minutes_per_day }
-import ./network { Network, Undo, unknown_name }
+import ./network { DeepMeters, Network, Undo, unknown_name }
 import ./records { Record }
 import ./rows
 import ./sharing { Carries }
@@ -33,8 +33,8 @@ pub type History {
   past: List<PastDay> = [],      // Oldest first. A day with no lines is left out.
   today: Record = Record.new(),  // Without its tests, which the network has until the day ends.
   added: Map<Text, When> = Map(),
-  retired: Map<Text, When> = Map(),   // By each well's first such line.
-  deep_meters: Set<Text> = Set(),     // No other meter's network has ever been too deep to trace.
+  retired: Map<Text, When> = Map(),  // By each well's first such line.
+  deep_meters: DeepMeters = DeepMeters.new(),
   corrected_from: time.Date? = none,  // The earliest day that today's late lines are about.
 }
 
@@ -61,7 +61,7 @@ pub fn History.keep_change(
   }
 
   if change is :retire(well) and not @retired.has(well) { @retired[well] = When { date, minute } }
-  if network.meter_deepened_by(change) is some(meter) { @deep_meters.add(meter) }
+  @deep_meters.note(change, network)
   @today.add_change(change, minute)
 }
 
@@ -94,8 +94,7 @@ fn History.replay<E>(
   for at in from..@past.size {
     edit day = @past[at]
     if last is some(date) and day.date > date { break }
-    deepened = day.record.replay(edit network) catch bad { fail on_day(day.date, bad) }
-    @deep_meters.add_all(deepened)
+    day.record.replay(edit network, edit @deep_meters) catch bad { fail on_day(day.date, bad) }
     visit(edit day, network)
   }
 
@@ -122,8 +121,10 @@ fn History.rebuild(edit self, first: time.Date, edit network: Network) {
     day.undo = replayed.undo_of_today()
   })
 
-  deepened = @today.replay(edit corrected) catch bad { fail bad_line("today, {bad.reason}") }
-  @deep_meters.add_all(deepened)
+  @today.replay(edit corrected, edit @deep_meters) catch bad {
+    fail bad_line("today, {bad.reason}")
+  }
+
   for test in network.standing_tests() { corrected.record_test(test.well, test.rate, :accepted) }
 
   // allow(slow-guard): one look at each node costs less than the copy that was rewound.

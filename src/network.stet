@@ -2,14 +2,11 @@
 //
 // A change is recorded as lasting until midnight, so a day can be traced at any point, and a later
 // change overwrites the rest of it. Changes have to come in the order of their times.
-part flows, rewinding
+part flows, network/depth, rewinding
 
 import ./branches { Branch, has_test, minutes_of }
 import ./entries { BadLine, Change, Liters, Minute, Verdict, bad_line, minutes_per_day }
 import ./minutes { Minutes, all_day, no_minutes }
-
-// The walks over a tree are recursive, and a much deeper one would overflow the stack.
-const max_levels = 4096
 
 pub type Id = index of Network.nodes
 type Kind = meter | junction | well
@@ -32,7 +29,6 @@ pub data AcceptedTest { well: Text, rate: Liters }
 pub type Network {
   nodes: List<Node> = [],
   ids: Map<Text, Id> = Map(),
-  junction_count: Int = 0,
   changed_today: Set<Id> = Set(),
   tested_today: Map<Id, DayTests> = Map(),
   midnight_settings: Map<Id, Setting> = Map(),  // Of the nodes that today's changes are about.
@@ -462,32 +458,6 @@ pub fn Network.trace(self, meter: Id) -> Branch {
   }
 }
 
-// The meter whose network this change, just taken, has made so deep that `trace` could fail: with a
-// junction on the last level, where a well behind it wouldn't fit.
-pub fn Network.meter_deepened_by(self, change: Change) -> Text? {
-  if @junction_count + 1 < max_levels { return none }
-  (:add_junction(name, _) | :route(name, _)) = change else return none
-
-  // One that's beyond the last level is behind another that reached it earlier.
-  var at = @ids[name], level = 1
-  while @nodes[at].outlet is some(outlet) {
-    if level == max_levels { return none }
-    at = outlet
-    level += 1
-  }
-
-  if @has_junction_at(@ids[name], max_levels - level) { @nodes[at].name } else { none }
-}
-
-// Whether a junction is now just so many pipes upstream of this node.
-fn Network.has_junction_at(self, id: Id, pipes: Int) -> Bool {
-  node = @nodes[id]
-  node.kind is :junction
-    and (pipes == 0 or node.inlets_today.any((inlet, _) => {
-      @nodes[inlet].outlet == id and @has_junction_at(inlet, pipes - 1)
-    }))
-}
-
 // `piped` is when the node led to the meter by the way that we came, and `clear` is the part of
 // that when nothing on the way was shut.
 fn Network.trace_from(self, id: Id, piped: Minutes, clear: Minutes) -> Branch {
@@ -580,7 +550,6 @@ fn Network.add(edit self, name: Str, kind: Kind) -> Id {
   proof minutes.all_day_has_every_minute()
   if @ids.has(name) { fail bad_line("the name '{name}' is already in use") }
   @nodes.push(Node { name, kind })
-  if kind is :junction { @junction_count += 1 }
   id = Id.at(@nodes, @nodes.size - 1)
   @ids[name] = id
   id

@@ -1,7 +1,7 @@
 // One day's lines, kept so that late lines can correct them and the day can be gone through again.
 import ./divisions { Total }
 import ./entries { Change, Liters, Minute }
-import ./network { AcceptedTest, Network }
+import ./network { AcceptedTest, DeepMeters, Network }
 
 // A Change that owns its names. A rewound network still has all its nodes, so an addition is kept
 // as what it does to a node that's already there.
@@ -77,9 +77,8 @@ pub fn Record.set_total(edit self, meter: Str, liters: Liters) {
   @totals.get_or_insert(meter, Total { liters }).liters = liters
 }
 
-// Takes the network from the end of the day before to the end of this one. Returns the meters that
-// it may have made too deep.
-pub fn Record.replay(self, edit network: Network) -> ignorable Set<Text> {
+// Takes the network from the end of the day before to the end of this one.
+pub fn Record.replay(self, edit network: Network, edit deep_meters: DeepMeters) {
   claim network.clock <= @clock()
 
   // Whatever late lines have put in the day, a well is shut from its retirement on.
@@ -90,17 +89,16 @@ pub fn Record.replay(self, edit network: Network) -> ignorable Set<Text> {
     }
   }
 
-  var deepened = Set<Text>()
   network.start_next_day()
   for at, timed in @changes {
     invariant every done in @changes[..at] {
       if done.change is :retire(well) { network.is_plugged(well, done.minute) }
     }
 
-    network.apply(timed.change.borrowed(), timed.minute)
-    if network.meter_deepened_by(timed.change.borrowed()) is some(meter) { deepened.add(meter) }
+    change = timed.change.borrowed()
+    network.apply(change, timed.minute)
+    deep_meters.note(change, network)
   }
 
   for test in @tests { network.record_test(test.well, test.rate, :accepted) }
-  deepened
 }

@@ -93,7 +93,7 @@ fn History.correct_total(edit self, meter: Str, liters: Liters, then: time.Date,
   @check_added(meter, end_of(then))
   at = @reopen(then)
   @past[at].record.set_total(meter, liters)
-  if @deep_meters.has(meter) { @check_depths(then, last: then, network) }
+  if @deep_meters.names.has(meter) { @check_depths(then, last: then, network) }
 }
 
 fn History.add_late_change(edit self, change: Change, when: When) {
@@ -129,14 +129,14 @@ fn History.check_added(self, name: Str, when: When) {
 }
 
 // Fails if a past day from `first` on, as far as `last` if that's given, has a total whose network
-// is too deep to trace.
+// is too deep to trace. Only the deep meters need a look, and network/depth.stet says why.
 fn History.check_depths(edit self, first: time.Date, last: time.Date?, today: Network) {
   days = @past[@place_of(first)..]
-  if not @deep_meters.any(meter => days.any(day => day.record.totals.has(meter))) { return }
+  if not @deep_meters.names.any(meter => days.any(day => day.record.totals.has(meter))) { return }
+  deep_meters = @deep_meters.names
 
   // Today's network may not have had the late routings of wells yet, and one from before `first`
   // can still count. Rewinding only undoes what it has had, so this starts from the earliest.
-  deep_meters = @deep_meters
   @replay(@corrected_from else first, last, today, (edit day, network) => {
     if day.date < first { return }
     for meter, _ in day.record.totals {
