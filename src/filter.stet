@@ -51,7 +51,7 @@ pub fn Filter.read_line<E>(edit self, bytes: [u8], print: fn(Str) fails E) {
       and minute == (entry.minute else 0)
   }
 
-  claim before take_test(_, well, rate, verdict) {
+  claim before Network.record_test(_, well, rate, verdict) {
     last entries.parse returned some(entry) and entry.event == :test(well, rate, verdict)
   }
 
@@ -65,7 +65,7 @@ pub fn Filter.read_line<E>(edit self, bytes: [u8], print: fn(Str) fails E) {
     after entries.parse(_) returned some(entry) {
       match entry.event {
         :change(_) => take_change returned _
-        :test(_, _, _) => take_test returned _
+        :test(_, _, _) => Network.record_test returned _
         :close => Filter.close_day returned _
         :late(_, _) => History.correct returned _
         :total(name, liters) => @network.id_of(name) is some(meter)
@@ -81,7 +81,7 @@ pub fn Filter.read_line<E>(edit self, bytes: [u8], print: fn(Str) fails E) {
   }
 
   claim before take_change(network, _, _, _, _) { is_as_advanced(network) }
-  claim before take_test(network, _, _, _) { is_as_advanced(network) }
+  claim before Network.record_test(network, _, _, _) { is_as_advanced(network) }
   claim before History.correct(_, _, _, _, network) { is_as_advanced(network) }
   claim before Filter.close_day(filter, _) {
     Filter.advance_to never called or is_as_advanced(filter.network)
@@ -90,7 +90,7 @@ pub fn Filter.read_line<E>(edit self, bytes: [u8], print: fn(Str) fails E) {
   claim if succeeds {
     after entries.parse(_) returned some(entry) {
       (last take_change(applied, _, _, _, _) returned _ and identical(@network, applied))
-        or (last take_test(tested, _, _, _) returned _ and identical(@network, tested))
+        or (last Network.record_test(tested, _, _, _) returned _ and identical(@network, tested))
         or (last History.correct(_, _, _, _, fixed) returned _ and identical(@network, fixed))
         or (entry.event is :close
           and last Filter.close_day(closed, _) returned _
@@ -150,7 +150,7 @@ pub fn Filter.read_line<E>(edit self, bytes: [u8], print: fn(Str) fails E) {
   today.advance_clock(entry)
   match entry.event {
     :change(change) => take_change(edit @network, edit @history, change, today.date, today.clock)
-    :test(well, rate, verdict) => take_test(edit @network, well, rate, verdict)
+    :test(well, rate, verdict) => @network.record_test(well, rate, verdict)
     :close => @close_day(print)
     :late(then, correction) => {
       edit history = @history else fail bad_line("a late line needs the option --late DAYS")
@@ -170,7 +170,7 @@ pub fn Filter.read_line<E>(edit self, bytes: [u8], print: fn(Str) fails E) {
   print(line)
 }
 
-// These three change the network, and keep the history in step with it. Claims name them, and not
+// These two change the network, and keep the history in step with it. Claims name them, and not
 // the network's own methods, since the history calls those too when it goes through past days.
 fn take_change(
   edit network: Network,
@@ -192,18 +192,6 @@ fn take_change(
   if edit history is some(kept) { kept.keep_change(change, date, minute, network) }
 }
 
-fn take_test(edit network: Network, well: Str, rate: Liters, verdict: Verdict) {
-  claim before Network.record_test(given, name, liters, judged) {
-    identical(given, old network) and name == well and liters == rate and judged == verdict
-  }
-
-  claim if succeeds {
-    last Network.record_test(left, _, _, _) returned _ and identical(network, left)
-  }
-
-  network.record_test(well, rate, verdict)
-}
-
 fn start_day(edit network: Network, edit history: History?, closed: time.Date?) {
   claim network.is_day_after(old network)
 
@@ -222,7 +210,7 @@ pub fn Filter.finish<E>(edit self, print: fn(Str) fails E) {
 // Nothing has been done to `network` since the filter moved to the line's date.
 spec fn is_as_advanced(network: Network) -> Bool {
   take_change never called
-    and take_test never called
+    and Network.record_test never called
     and History.correct never called
     and last Filter.advance_to(advanced, _, _) returned _
     and identical(network, advanced.network)

@@ -7,6 +7,7 @@ part history/late_lines
 
 import time
 import ./adjustments
+import ./day_tests { DayTests }
 import ./divisions { Division, Total }
 import ./entries { BadLine, Change, Correction, Liters, Minute, Verdict, bad_line, minutes_per_day }
 import ./network { DeepMeters, Network, Undo, unknown_name }
@@ -25,13 +26,18 @@ When is Shown {
   fn text(self) -> Text { "{@date}T{rows.hours_and_minutes(@minute)}" }
 }
 
-// `undo` is for the day as the network last went through it, which may be without some late lines.
-type PastDay { date: time.Date, record: Record = Record.new(), undo: Undo = Undo.new() }
+type PastDay {
+  date: time.Date,
+  record: Record = Record.new(),
+  tests: DayTests = DayTests.new(),
+  // For the day as the network last had it, perhaps without some late lines.
+  undo: Undo = Undo.new(),
+}
 
 pub type History {
   reach: Reach,
-  past: List<PastDay> = [],      // Oldest first. A day with no lines is left out.
-  today: Record = Record.new(),  // Without its tests, which the network has until the day ends.
+  past: List<PastDay> = [],  // Oldest first. A day with no lines is left out.
+  today: Record = Record.new(),
   added: Map<Text, When> = Map(),
   retired: Map<Text, When> = Map(),  // By each well's first such line.
   deep_meters: DeepMeters = DeepMeters.new(),
@@ -94,7 +100,10 @@ fn History.replay<E>(
   for at in from..@past.size {
     edit day = @past[at]
     if last is some(date) and day.date > date { break }
-    day.record.replay(edit network, edit @deep_meters) catch bad { fail on_day(day.date, bad) }
+    day.record.replay(day.tests, edit network, edit @deep_meters) catch bad {
+      fail on_day(day.date, bad)
+    }
+
     visit(edit day, network)
   }
 
@@ -121,11 +130,9 @@ fn History.rebuild(edit self, first: time.Date, edit network: Network) {
     day.undo = replayed.undo_of_today()
   })
 
-  @today.replay(edit corrected, edit @deep_meters) catch bad {
+  @today.replay(network.tests_today, edit corrected, edit @deep_meters) catch bad {
     fail bad_line("today, {bad.reason}")
   }
-
-  for test in network.standing_tests() { corrected.record_test(test.well, test.rate, :accepted) }
 
   // allow(slow-guard): one look at each node costs less than the copy that was rewound.
   network.correct_to(corrected)
@@ -184,8 +191,7 @@ pub fn History.settle<E>(
 pub fn History.end_day(edit self, date: time.Date, network: Network) {
   claim @clock() == 0
 
-  @today.tests = network.standing_tests()
   record = replace(edit @today, Record.new())
-  @past.push(PastDay { date, record, undo: network.undo_of_today() })
+  @past.push(PastDay { date, record, tests: network.tests_today, undo: network.undo_of_today() })
   @past.remove_range(0, @past.partition_point(day => days_between(day.date, date) >= @reach))
 }

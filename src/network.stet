@@ -5,6 +5,7 @@
 part flows, network/depth, rewinding
 
 import ./branches { Branch, has_test, minutes_of }
+import ./day_tests { DayTests }
 import ./entries { BadLine, Change, Liters, Minute, Verdict, bad_line, minutes_per_day }
 import ./minutes { Minutes, all_day, no_minutes }
 
@@ -14,23 +15,19 @@ type Kind = meter | junction | well
 type Node {
   name: Text,
   kind: Kind,
-  rate: Liters? = none,  // A well's last accepted test that stands.
-  outlet: Id? = none,    // Only a meter has none, unless the network has been rewound.
+  rate: Liters? = none,           // A well's last accepted test that stands.
+  midnight_rate: Liters? = none,  // The one that it began the day with.
+  outlet: Id? = none,             // Only a meter has none, unless the network has been rewound.
   is_open: Bool = true,
   open_today: Minutes = all_day,
   inlets_today: Map<Id, Minutes> = Map(),  // When each of them was piped into this node.
 }
 
-// The rate that a well began the day with, and its accepted tests since then that still stand.
-data DayTests { earlier: Liters?, standing: List<Liters> = [] }
-
-pub data AcceptedTest { well: Text, rate: Liters }
-
 pub type Network {
   nodes: List<Node> = [],
   ids: Map<Text, Id> = Map(),
   changed_today: Set<Id> = Set(),
-  tested_today: Map<Id, DayTests> = Map(),
+  pub readonly tests_today: DayTests = DayTests.new(),
   midnight_settings: Map<Id, Setting> = Map(),  // Of the nodes that today's changes are about.
   pub readonly retired: Set<Text> = Set(),  // The wells that are shut for good.
   pub readonly clock: ProofOnly<Int> = proof_only(0),  // The time of the day's latest change.
@@ -69,9 +66,12 @@ pub type Network {
   }
 
   // A well's rate is that of its last test that stands, so it's never one that was struck out.
-  claim every id, tests in @tested_today {
-    @node(id) is some(node) and node.rate == (tests.standing.last() else tests.earlier)
+  claim every id: Id {
+    if @node(id) is some(node) {
+      node.rate == (@tests_today.of(id).last() else node.midnight_rate)
+    }
   }
+  claim every id, _ in @tests_today.standing { @node(id) is not none }
 
   // A retired well isn't open.
   claim every name in @retired {
@@ -116,10 +116,6 @@ pub spec fn Network.is_well(self, id: Id) -> Bool { @node(id) is some(node) and 
 // The well's last accepted test, if it has one.
 pub spec fn Network.last_test(self, id: Id) -> Liters? {
   if @node(id) is some(node) { node.rate } else { none }
-}
-
-spec fn Network.tests_of(self, id: Id) -> DayTests {
-  @tested_today.get(id) else DayTests { earlier: @last_test(id) }
 }
 
 spec fn Network.outlet_now(self, id: Id) -> Id? {
@@ -238,7 +234,7 @@ pub fn Network.apply(edit self, change: Change, minute: Minute) {
   claim @clock <= minute
   claim if fails { identical(self, old self) }
   claim if succeeds { @has_taken(change, minute, old self) }
-  claim identical(@tested_today, old @tested_today)
+  claim identical(@tests_today, old @tests_today)
 
   // Only its own line retires a well, and no change brings one back, even for a minute.
   claim if succeeds {
@@ -278,12 +274,11 @@ pub fn Network.record_test(edit self, well: Str, rate: Liters, verdict: Verdict)
   // that have its rate, and no others.
   claim if succeeds {
     @ids.get(well) is some(id)
-      and @tests_of(id).earlier == (old self).tests_of(id).earlier
-      and @tests_of(id).standing
+      and @tests_today.of(id)
         == if verdict is :accepted {
-          (old self).tests_of(id).standing + [rate]
+          (old @tests_today).of(id) + [rate]
         } else {
-          (old self).tests_of(id).standing.filter(other => other != rate)
+          (old @tests_today).of(id).filter(other => other != rate)
         }
   }
 
@@ -294,31 +289,32 @@ pub fn Network.record_test(edit self, well: Str, rate: Liters, verdict: Verdict)
       and identical(self, Network {
         ..old self,
         nodes: (old @nodes).with_item_at(Int(id), Node { ..node, rate: @last_test(id) }),
-        tested_today: @tested_today,
+        tests_today: @tests_today,
       })
       and every other: Id {
-        other == id or @tests_of(other) == (old self).tests_of(other)
+        other == id or @tests_today.of(other) == (old @tests_today).of(other)
       }
   }
 
-  id = @find_kind(well, :well)
-  edit tests = @tested_today.get_or_insert(id, DayTests { earlier: @nodes[id].rate })
-  match verdict {
-    :accepted => tests.standing.push(rate)
-    :rejected => tests.standing.retain(other => other != rate)
-  }
-
-  @nodes[id].rate = tests.standing.last() else tests.earlier
+  @update_rate(@find_well(well), rate, verdict)
 }
 
-// Today's accepted tests that haven't been struck out, with each well's in their order.
-pub fn Network.standing_tests(self) -> List<AcceptedTest> {
-  var standing = List<AcceptedTest>()
-  for id, tests in @tested_today {
-    for rate in tests.standing { standing.push(AcceptedTest { well: @nodes[id].name, rate }) }
+// Takes all of a day's tests, as that day is gone through again.
+pub fn Network.replay_tests(edit self, tests: DayTests) {
+  for well, rates in tests.standing {
+    for rate in rates { @update_rate(well, rate, :accepted) }
   }
+}
 
-  standing
+fn Network.update_rate(edit self, well: Id, rate: Liters, verdict: Verdict) {
+  edit node = @nodes[well]
+  node.rate = @tests_today.record(well, rate, verdict) else node.midnight_rate
+}
+
+// The tests that stand at midnight are the ones that the next day begins with.
+fn Network.forget_tests(edit self) {
+  for well, _ in @tests_today.standing { @nodes[well].midnight_rate = @nodes[well].rate }
+  @tests_today.clear()
 }
 
 pub fn Network.find_meter(self, name: Str) -> Id {
@@ -350,18 +346,20 @@ pub fn Network.is_added_before(self, name: Str, other: Str) -> Bool { @ids[name]
 
 // The same nodes, all day as they were in the last minute of `before`.
 pub spec fn Network.is_day_after(self, before: Network) -> Bool {
-  @has_same_nodes(before) and @tested_today.is_empty() and every minute in 0..minutes_per_day {
-    every id: Id {
-      @is_open_at(id, minute) == before.is_open_at(id, minutes_per_day - 1) and every outlet: Id {
-        @is_piped(id, outlet, minute) == before.is_piped(id, outlet, minutes_per_day - 1)
+  @has_same_nodes(before)
+    and @tests_today.standing.is_empty()
+    and every minute in 0..minutes_per_day {
+      every id: Id {
+        @is_open_at(id, minute) == before.is_open_at(id, minutes_per_day - 1) and every outlet: Id {
+          @is_piped(id, outlet, minute) == before.is_piped(id, outlet, minutes_per_day - 1)
+        }
       }
     }
-  }
 }
 
 // Forgets the day's history. What's open and piped at midnight stays so.
 pub fn Network.start_next_day(edit self) {
-  claim @clock == 0 and @tested_today.is_empty()
+  claim @clock == 0 and @tests_today.standing.is_empty()
   claim @has_same_nodes(old self)
   claim every well in old @retired { @is_plugged(well, 0) }
 
@@ -433,9 +431,9 @@ pub fn Network.start_next_day(edit self) {
     node.open_today = if node.is_open { all_day } else { no_minutes }
   }
 
-  @tested_today = Map()
   @midnight_settings = Map()
   @clock = proof_only(0)
+  @forget_tests()
 }
 
 // All that was piped to the meter today, with each junction's inlets in the order they were added.

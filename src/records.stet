@@ -1,7 +1,9 @@
-// One day's lines, kept so that late lines can correct them and the day can be gone through again.
+// One day's changes and totals, kept so that late lines can correct them and the day can be gone
+// through again.
+import ./day_tests { DayTests }
 import ./divisions { Total }
 import ./entries { Change, Liters, Minute }
-import ./network { AcceptedTest, DeepMeters, Network }
+import ./network { DeepMeters, Network }
 
 // A Change that owns its names. A rewound network still has all its nodes, so an addition is kept
 // as what it does to a node that's already there.
@@ -34,7 +36,6 @@ data TimedChange { minute: Minute, change: KeptChange }
 
 pub type Record {
   changes: List<TimedChange> = [],
-  pub tests: List<AcceptedTest> = [],
   pub totals: Map<Text, Total> = Map(),  // By meter, in the order in which they're divided.
 }
   claim every later in 0..@changes.size {
@@ -59,17 +60,6 @@ pub fn Record.add_change(edit self, change: Change, minute: Minute) {
   @changes.insert(at, TimedChange { minute, change: keep(change) })
 }
 
-pub fn Record.add_test(edit self, well: Str, rate: Liters) {
-  @tests.push(AcceptedTest { well, rate })
-}
-
-// Strikes out all of the well's tests at this rate, and returns whether there were any.
-pub fn Record.strike_tests(edit self, well: Str, rate: Liters) -> Bool {
-  count = @tests.size
-  @tests.retain(test => test.rate != rate or test.well != well)
-  @tests.size < count
-}
-
 // Replaces the meter's total in its place, or else adds one after the others.
 pub fn Record.set_total(edit self, meter: Str, liters: Liters) {
   claim every well: Text { @carried(well) == (old self).carried(well) }
@@ -77,8 +67,8 @@ pub fn Record.set_total(edit self, meter: Str, liters: Liters) {
   @totals.get_or_insert(meter, Total { liters }).liters = liters
 }
 
-// Takes the network from the end of the day before to the end of this one.
-pub fn Record.replay(self, edit network: Network, edit deep_meters: DeepMeters) {
+// Takes the network from the end of the day before to the end of this one, which had `tests`.
+pub fn Record.replay(self, tests: DayTests, edit network: Network, edit deep_meters: DeepMeters) {
   claim network.clock <= @clock()
 
   // Whatever late lines have put in the day, a well is shut from its retirement on.
@@ -100,5 +90,5 @@ pub fn Record.replay(self, edit network: Network, edit deep_meters: DeepMeters) 
     deep_meters.note(change, network)
   }
 
-  for test in @tests { network.record_test(test.well, test.rate, :accepted) }
+  network.replay_tests(tests)
 }

@@ -30,11 +30,13 @@ fn Network.note_setting(edit self, id: Id) {
 pub fn Network.undo_of_today(self) -> Undo {
   Undo {
     settings: @midnight_settings.map((id, setting) => (id, setting)),
-    rates: @tested_today.map((id, tests) => (id, tests.earlier)),
+    rates: @tests_today.standing.map((id, _) => (id, @nodes[id].midnight_rate)),
   }
 }
 
-pub spec fn Network.is_at_midnight(self) -> Bool { @clock == 0 and @tested_today.is_empty() }
+pub spec fn Network.is_at_midnight(self) -> Bool {
+  @clock == 0 and @tests_today.standing.is_empty()
+}
 
 // The network as it was before today's first line.
 pub fn Network.at_start_of_day(self) -> Network {
@@ -52,7 +54,10 @@ pub fn Network.rewind(edit self, day: Undo) {
   claim @is_at_midnight()
 
   for (id, setting) in day.settings { @restore(id, setting) }
-  for (id, rate) in day.rates { @nodes[id].rate = rate }
+  for (id, rate) in day.rates {
+    @nodes[id].rate = rate
+    @nodes[id].midnight_rate = rate
+  }
 }
 
 fn Network.restore(edit self, id: Id, setting: Setting) {

@@ -78,14 +78,15 @@ fn History.correct_test(
   then: time.Date,
   network: Network,
 ) {
-  _ = network.find_well(well)
+  id = network.find_well(well)
   @check_added(well, end_of(then))
   at = @reopen(then)
-  if verdict is :accepted {
-    @past[at].record.add_test(well, rate)
-  } else if not @past[at].record.strike_tests(well, rate) {
+  edit tests = @past[at].tests
+  if verdict is :rejected and not tests.of(id).has(rate) {
     fail bad_line("'{well}' has no accepted test of {rate} on {then} to strike out")
   }
+
+  tests.record(id, rate, verdict)
 }
 
 fn History.correct_total(edit self, meter: Str, liters: Liters, then: time.Date, network: Network) {
