@@ -171,17 +171,8 @@ pub fn History.settle<E>(
 
   first = @corrected_from.take() else return
   @replay(first, last: none, today, (edit day, network) => {
-    invariant every well: Text {
-      carries.of(well) - @carried(well) == (old carries).of(well) - (old self).carried(well)
-    }
-
     writer = adjustments.Writer { date, then: day.date, network, shows_junctions }
-    for meter, edit total in day.record.totals {
-      tree = network.trace(network.find_meter(meter))
-      if not total.is_affected(tree) { continue }
-      before = total.divide_again(tree, edit carries)
-      writer.write(before, total.division else panic("it's just been divided"), print)
-    }
+    day.record.adjust(writer, edit carries, print)
   }) catch BadLine(bad) {
     panic("each line was checked as it came, and yet {bad.reason}")
   }

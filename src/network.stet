@@ -313,6 +313,9 @@ fn Network.update_rate(edit self, well: Id, rate: Liters, verdict: Verdict) {
 
 // The tests that stand at midnight are the ones that the next day begins with.
 fn Network.forget_tests(edit self) {
+  claim @tests_today.standing.is_empty() and @clock == old @clock
+  claim @has_same_nodes(old self) and @has_same_valves(old self) and @has_same_pipes(old self)
+
   for well, _ in @tests_today.standing { @nodes[well].midnight_rate = @nodes[well].rate }
   @tests_today.clear()
 }

@@ -1,9 +1,11 @@
 // One day's changes and totals, kept so that late lines can correct them and the day can be gone
 // through again.
+import ./adjustments
 import ./day_tests { DayTests }
 import ./divisions { Total }
 import ./entries { Change, Liters, Minute }
 import ./network { DeepMeters, Network }
+import ./sharing { Carries }
 
 // A Change that owns its names. A rewound network still has all its nodes, so an addition is kept
 // as what it does to a node that's already there.
@@ -91,4 +93,24 @@ pub fn Record.replay(self, tests: DayTests, edit network: Network, edit deep_met
   }
 
   network.replay_tests(tests)
+}
+
+// Divides again each of the day's totals that's affected, and prints what changed. The writer has
+// the network as it ended this day.
+pub fn Record.adjust<E>(
+  edit self,
+  writer: adjustments.Writer,
+  edit carries: Carries,
+  print: fn(Str) fails E,
+) {
+  claim every well: Text {
+    carries.of(well) - @carried(well) == (old carries).of(well) - (old self).carried(well)
+  }
+
+  for meter, edit total in @totals {
+    tree = writer.network.trace(writer.network.find_meter(meter))
+    if not total.is_affected(tree) { continue }
+    before = total.divide_again(tree, edit carries)
+    writer.write(before, total.division else panic("it's just been divided"), print)
+  }
 }
