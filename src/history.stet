@@ -139,7 +139,7 @@ fn History.rebuild(edit self, first: time.Date, edit network: Network) {
 }
 
 // Divides again each past total that today's late lines affect, and prints what changed.
-pub fn History.settle<E>(
+pub fn History.adjust<E>(
   edit self,
   date: time.Date,
   today: Network,
