@@ -1,4 +1,5 @@
-// Takes a network back to an earlier day, in time that follows what has changed since.
+// Takes a network back to an earlier day, in time that follows what has changed since, and puts
+// the corrected one in its place. Only late lines need any of this.
 //
 // Nothing is ever removed, so an id means the same on every day. Before it was added, a well or a
 // junction is piped nowhere, which leaves it out of every meter's tree.
@@ -83,4 +84,16 @@ fn Network.unpipe(edit self, id: Id) {
   @nodes[former].inlets_today[id] = no_minutes
   @changed_today.add(former)
   @nodes[id].outlet = none
+}
+
+// Takes on the tests, valves and pipes of the same network as late lines have corrected it.
+pub fn Network.correct_to(edit self, take corrected: Network) {
+  require corrected.nodes.size == @nodes.size
+  require every at, node in @nodes {
+    corrected.nodes[at].name == node.name and corrected.nodes[at].kind == node.kind
+  }
+
+  claim identical(self, corrected) and @has_meters_of(old self)
+
+  self = corrected
 }
