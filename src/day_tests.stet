@@ -5,9 +5,13 @@ import ./network { Id }
 // The accepted tests that haven't been struck out, with each well's in their order.
 pub type DayTests { pub readonly standing: Map<Id, List<Liters>> = Map() }
 
+pub spec fn DayTests.of(self, well: Id) -> [Liters] { @standing.get(well) else [] }
+
 pub fn DayTests.new() -> DayTests { DayTests {} }
 
-pub fn DayTests.of(self, well: Id) -> [Liters] { @standing.get(well) else [] }
+pub fn DayTests.has(self, well: Id, rate: Liters) -> Bool {
+  @standing.get(well) is some(rates) and rates.has(rate)
+}
 
 // An accepted test goes after the well's others. A rejected one strikes out all that have its rate.
 // Returns the well's last test that then stands.

@@ -82,7 +82,7 @@ fn History.correct_test(
   @check_added(well, end_of(then))
   at = @reopen(then)
   edit tests = @past[at].tests
-  if verdict is :rejected and not tests.of(id).has(rate) {
+  if verdict is :rejected and not tests.has(id, rate) {
     fail bad_line("'{well}' has no accepted test of {rate} on {then} to strike out")
   }
 

@@ -10,6 +10,7 @@ pub fn Network.apply(edit self, change: Change, minute: Minute) {
   claim if fails { identical(self, old self) }
   claim if succeeds { @has_taken(change, minute, old self) }
   claim identical(@tests_today, old @tests_today)
+  claim every at, node in old @nodes { @nodes[at].midnight_rate == node.midnight_rate }
 
   // Only its own line retires a well, and no change brings one back, even for a minute.
   claim if succeeds {
