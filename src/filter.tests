@@ -422,13 +422,13 @@ fn kind_of(name: Str) -> Str {
 }
 
 // Passes a line to the program, and returns what it prints.
-fn Filter.feed(edit self, line: Str) -> List<Text> {
+pub fn feed(edit filter: Filter, line: Str) -> List<Text> {
   var printed = List<Text>()
-  @read_line("{line}\n", text => printed.push(text))
+  filter.read_line("{line}\n", text => printed.push(text))
   printed
 }
 
-fn Filter.expect_copied(edit self, line: Str) { expect @feed(line) == [line] }
+fn Filter.expect_copied(edit self, line: Str) { expect feed(edit self, line) == [line] }
 
 fn Filter.expect_refused(edit self, line: Str) {
   input = "{line}\n"
@@ -458,7 +458,7 @@ fn Model.pipe(edit self, name: Str, outlet: Outlet, edit filter: Filter) {
 fn Model.give_total(edit self, meter: Str, total: Int, edit filter: Filter) {
   line = "{@date()} total {meter} {total}"
   if not @note(:total(meter, total)) { return filter.expect_refused(line) }
-  expect filter.feed(line).is_empty()
+  expect feed(edit filter, line).is_empty()
 }
 
 // The record with a late line put in it, or none if it has nothing to strike out.
@@ -526,7 +526,7 @@ fn Model.give_late(edit self, days_ago: Int, minute: Int, step: LateStep, edit f
 // Ends the day with `line`, which has to come out after the day's rows.
 fn Model.end_day(edit self, line: Str, days_later: Int, edit filter: Filter) {
   @run_until(24 * 60)
-  var printed = filter.feed(line)
+  var printed = feed(edit filter, line)
   expect printed.pop() == line and printed.all(text => text.starts_with(@date()))
   adjustments =
     printed.filter_map(text => text.strip_prefix("{@date()} adjust ").map(row => "{row}"))

@@ -1,5 +1,5 @@
 import random
-import ./filter { Filter }
+import ./filter { Filter, feed }
 
 const field = """
   2027-01-01 meter M
@@ -264,19 +264,20 @@ test "a late line is refused just when it would put a total behind too many leve
   for at, piece in pieces {
     for level in 1..=piece.levels {
       outlet = if level == 1 { "M1" } else { piece.at(level - 1) }
-      _ = filter.output(
+      _ = feed(
+        edit filter,
         "2027-01-01 " + match at {
           0..=1 => "meter {piece.at(1)}"
           2..=4 => "junction {piece.at(level)} {outlet}"
           else => "well {piece.at(1)} {outlet}"
-        }
+        },
       )
     }
   }
 
   var moves = List.filled_by(6, half => drawn_move(edit rng, half)), totals = List<(Int, Int)>()
-  for move in moves { _ = filter.output(move.line()) }
-  _ = filter.output("2027-01-04 shut W1")
+  for move in moves { _ = feed(edit filter, move.line()) }
+  _ = feed(edit filter, "2027-01-04 shut W1")
   for _ in 0..20 {
     (move, day, meter) = (drawn_move(edit rng, rng.below(6)), rng.below(3), rng.below(2))
     (line, new_moves, new_totals) = if rng.below(3) > 0 {
@@ -287,9 +288,9 @@ test "a late line is refused just when it would put a total behind too many leve
 
     var next = copy filter
     if new_totals.any(total => is_too_deep(total.0, total.1, new_moves)) {
-      expect next.output("2027-01-04 late {line}") fails BadLine { .. }
+      expect feed(edit next, "2027-01-04 late {line}") fails BadLine { .. }
     } else {
-      _ = next.output("2027-01-04 late {line}")
+      _ = feed(edit next, "2027-01-04 late {line}")
       filter = next
       moves = new_moves
       totals = new_totals
@@ -402,12 +403,6 @@ fn drawn_line(edit rng: random.Rng, date: time.Date) -> Text {
   }
 }
 
-fn Filter.output(edit self, line: Str) -> List<Text> {
-  var printed = List<Text>()
-  @read_line("{line}\n", text => printed.push(text))
-  printed
-}
-
 test "a stream that's accepted gives the same output with any larger DAYS" (seed: u64) {
   set_time_limit(120s)
   var rng = random.new(seed), date = time.Date.of(2027, 1, 1) else panic("that's a date")
@@ -436,8 +431,8 @@ test "a stream that's accepted gives the same output with any larger DAYS" (seed
   for line in lines + ["{date} close"] {
     // A line that's refused is left out of the stream.
     var next = copy filter
-    printed = next.output(line) catch BadLine(_) { continue }
+    printed = feed(edit next, line) catch BadLine(_) { continue }
     filter = next
-    for edit other in larger { expect other.output(line) == printed }
+    for edit other in larger { expect feed(edit other, line) == printed }
   }
 }

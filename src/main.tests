@@ -2,17 +2,56 @@
 import tasks
 import server/scenarios { CommandResult, becomes_true, run_command, start_command }
 
-const field = """
+// The fields that runs start from.
+const one_well = """
   2027-01-01 meter M
   2027-01-01 well A M
   2027-01-01 test A 100 accepted
 
   """
 
+const tested_pair = """
+  2027-01-01 meter M
+  2027-01-01 well A M
+  2027-01-01 well B M
+  2027-01-01 test A 200 accepted
+  2027-01-01 test B 100 accepted
+
+  """
+
+// One name is the start of the other, so a line that's cut off can still name a well.
+const twins = """
+  2027-01-01 meter M
+  2027-01-01 well W1 M
+  2027-01-01 well W12 M
+  2027-01-01 test W1 1000 accepted
+  2027-01-01 test W12 1000 accepted
+
+  """
+
+const three_wells = """
+  2027-01-01 meter M
+  2027-01-01 junction J M
+  2027-01-01 well A M
+  2027-01-01 well B J
+  2027-01-01 well C M
+  2027-01-01 test A 200 accepted
+  2027-01-01 test B 100 accepted
+  2027-01-01 test C 100 accepted
+
+  """
+
+// The machine has a file "in", with a total of 5 for `one_well`.
 fn with_tool(scene: fn()) {
-  scenarios.run(main, autostart: false, files: [("in", "{field}2027-01-01 total M 5\n")], scene)
+  scenarios.run(main, autostart: false, files: [("in", "{one_well}2027-01-01 total M 5\n")], scene)
 }
 
+// The result of a run that stops at a bad line.
+fn refused(line_number: Int, problem: Str, stdout: Str) -> CommandResult {
+  CommandResult { exit_code: 1, stdout, stderr: "wellshare: line {line_number}: {problem}\n" }
+}
+
+// A row of `one_well`.
 fn row_for_a(date: Str, liters: Int) -> Text {
   "{date} share A {liters} via=M open=24:00 test=100 carry=+0.000\n"
 }
@@ -67,8 +106,8 @@ test "a total is never copied, however its line is written" with scenarios {
   liters = each(0, 5)
   total = "{indent}2027-01-01{gap}total{gap}M{gap}{liters}{tail}\n"
   with_tool(() => {
-    expect run_command("", input: field + total)
-      == CommandResult { stdout: field + row_for_a("2027-01-01", liters) }
+    expect run_command("", input: one_well + total)
+      == CommandResult { stdout: one_well + row_for_a("2027-01-01", liters) }
   })
 }
 
@@ -85,14 +124,14 @@ test "any other line is copied as it was written" with scenarios {
     "2027-01-01 test A 007 rejected",
     "2027-01-01 close",
   )
-  input = "{field}{each("", " \t")}{entry}{each("", " ", " # a total, später")}\n"
+  input = "{one_well}{each("", " \t")}{entry}{each("", " ", " # a total, später")}\n"
   with_tool(() => {
     expect run_command("", input: input) == CommandResult { stdout: input }
   })
 }
 
 test "a remainder is carried into the next day" with scenarios {
-  setup = "{field}2027-01-01 well B M\n2027-01-01 test B 200 accepted\n"
+  setup = "{one_well}2027-01-01 well B M\n2027-01-01 test B 200 accepted\n"
   output = """
     2027-01-01 share A 3 via=M open=24:00 test=100 carry=+0.333
     2027-01-01 share B 7 via=M open=24:00 test=200 carry=-0.333
@@ -108,7 +147,7 @@ test "a remainder is carried into the next day" with scenarios {
 
 test "a test counts for the whole of the day on which it's accepted" with scenarios {
   setup = """
-    {field}2027-01-01 well B M
+    {one_well}2027-01-01 well B M
     2027-01-01 test B 100 accepted
     2027-01-01T23:59 test B 0 accepted
 
@@ -122,7 +161,7 @@ test "a test counts for the whole of the day on which it's accepted" with scenar
 
 test "--junctions puts each junction's subtotal above what's behind it" with scenarios {
   setup = """
-    {field}2027-01-01 junction J M
+    {one_well}2027-01-01 junction J M
     2027-01-01 junction K J
     2027-01-01T06:00 route A K
 
@@ -143,11 +182,11 @@ test "--junctions puts each junction's subtotal above what's behind it" with sce
 test "rows come out while the input is still open" with scenarios {
   with_tool(() => {
     process = start_command("")
-    process.type_text("{field}2027-01-01 total M 5\n")
-    expect becomes_true(1s, () => process.stdout() == field)
+    process.type_text("{one_well}2027-01-01 total M 5\n")
+    expect becomes_true(1s, () => process.stdout() == one_well)
 
     process.type_text("2027-01-02 total M 6\n")
-    first = field + row_for_a("2027-01-01", 5)
+    first = one_well + row_for_a("2027-01-01", 5)
     expect becomes_true(1s, () => process.stdout() == first)
 
     process.type_text("2027-01-02 close\n")
@@ -159,12 +198,12 @@ test "rows come out while the input is still open" with scenarios {
   })
 }
 
-table Mistake  | lines: Str             | message: Str {
-  earlier_day  | "2026-12-31 shut A"    | "5: 2026-12-31 is out of order, since it follows 2027-01-01"
-  second_total | "2027-01-01 total M 5" | "5: 'M' already has a total for 2027-01-01"
-  unknown_name | "2027-01-01 shut X"    | "5: there's no well, junction or meter named 'X'"
-  wrong_case   | "2027-01-01 shut a"    | "5: there's no well, junction or meter named 'a'"
-  bad_syntax   | "2027-01-02 shut"      | "5: expected: DATE shut NAME"
+table Mistake  | lines: Str             | problem: Str {
+  earlier_day  | "2026-12-31 shut A"    | "2026-12-31 is out of order, since it follows 2027-01-01"
+  second_total | "2027-01-01 total M 5" | "'M' already has a total for 2027-01-01"
+  unknown_name | "2027-01-01 shut X"    | "there's no well, junction or meter named 'X'"
+  wrong_case   | "2027-01-01 shut a"    | "there's no well, junction or meter named 'a'"
+  bad_syntax   | "2027-01-02 shut"      | "expected: DATE shut NAME"
 }
 
 test "a bad line stops the run, and the open day gets no rows" with scenarios {
@@ -172,69 +211,54 @@ test "a bad line stops the run, and the open day gets no rows" with scenarios {
   with_tool(() => {
     expect run_command(
       "",
-      input: "{field}2027-01-01 total M 5\n{mistake.lines}\n2027-01-09 close\n",
-    )
-      == CommandResult {
-        exit_code: 1,
-        stdout: field,
-        stderr: "wellshare: line {mistake.message}\n",
-      }
+      input: "{one_well}2027-01-01 total M 5\n{mistake.lines}\n2027-01-09 close\n",
+    ) == refused(5, mistake.problem, one_well)
   })
 }
 
 test "a line that isn't UTF-8 is refused, even in a comment" with scenarios {
   with_tool(() => {
-    scenarios.write_file("in", concat(["{field}2027-01-01 total M 5\n# ", [0xff], "\n"]))
-    expect run_command("in") == CommandResult {
-      exit_code: 1,
-      stdout: field,
-      stderr: "wellshare: line 5: the line isn't UTF-8\n",
-    }
+    scenarios.write_file("in", concat(["{one_well}2027-01-01 total M 5\n# ", [0xff], "\n"]))
+    expect run_command("in") == refused(5, "the line isn't UTF-8", one_well)
   })
 }
 
 test "a day keeps its rows when the next day's first line can't be applied" with scenarios {
+  problem = "there's no well, junction or meter named 'X'"
   with_tool(() => {
-    expect run_command("", input: "{field}2027-01-01 total M 5\n2027-01-02 shut X\n")
-      == CommandResult {
-        exit_code: 1,
-        stdout: field + row_for_a("2027-01-01", 5),
-        stderr: "wellshare: line 5: there's no well, junction or meter named 'X'\n",
-      }
+    expect run_command("", input: "{one_well}2027-01-01 total M 5\n2027-01-02 shut X\n")
+      == refused(5, problem, one_well + row_for_a("2027-01-01", 5))
   })
 }
 
 test "a day that's refused as it closes prints no rows, even for a sound meter" with scenarios {
-  var setup = "{field}2027-01-01 meter J0\n"
+  var setup = "{one_well}2027-01-01 meter J0\n"
   for level in 1..=4096 { setup.add("2027-01-01 junction J{level} J{level - 1}\n") }
   totals = "2027-01-01 total M 5\n2027-01-02 total M 6\n2027-01-02 total J0 7\n"
   (ending, line_number) =
     each(("", 4103), ("2027-01-02 close\n", 4104), ("2027-01-03 shut A\n", 4104))
   problem = "the network behind 'J0' is more than 4096 levels deep"
   with_tool(() => {
-    expect run_command("", input: setup + totals + ending) == CommandResult {
-      exit_code: 1,
-      stdout: setup + row_for_a("2027-01-01", 5),
-      stderr: "wellshare: line {line_number}: {problem}\n",
-    }
+    expect run_command("", input: setup + totals + ending)
+      == refused(line_number, problem, setup + row_for_a("2027-01-01", 5))
   })
 }
 
 test "times can't go back, and a closed day stays closed" with scenarios {
   with_tool(() => {
-    noon = "{field}2027-01-01T12:00 {each("shut A", "test A 1 rejected")}\n"
+    noon = "{one_well}2027-01-01T12:00 {each("shut A", "test A 1 rejected")}\n"
     expect run_command("", input: "{noon}2027-01-01T11:59 test A 1 accepted\n").stderr
       == "wellshare: line 5: 11:59 is out of order, since it follows 12:00\n"
     expect run_command("", input: "{noon}2027-01-01 open A\n").stderr
       == "wellshare: line 5: a change with no time is at 00:00, which is out of order, since it follows 12:00\n"
-    expect run_command("", input: "{field}2027-01-01 close\n2027-01-01 total M 1\n").stderr
+    expect run_command("", input: "{one_well}2027-01-01 close\n2027-01-01 total M 1\n").stderr
       == "wellshare: line 5: 2027-01-01 is already closed\n"
   })
 }
 
 test "the command line" with scenarios {
   with_tool(() => {
-    expect run_command("in") == CommandResult { stdout: field + row_for_a("2027-01-01", 5) }
+    expect run_command("in") == CommandResult { stdout: one_well + row_for_a("2027-01-01", 5) }
     expect run_command(each("", "-"), input: "") == CommandResult {}
     expect run_command("x")
       == CommandResult { exit_code: 2, stderr: "wellshare: \"x\": no such file or folder\n" }
@@ -246,29 +270,17 @@ test "the command line" with scenarios {
   })
 }
 
-const twins = """
-  2027-01-01 meter M
-  2027-01-01 well W1 M
-  2027-01-01 well W12 M
-  2027-01-01 test W1 1000 accepted
-  2027-01-01 test W12 1000 accepted
-
-  """
-
 const twins_first_rows = """
   2027-01-01 share W1 1375 via=M open=24:00 test=1000 carry=+0.000
   2027-01-01 share W12 1375 via=M open=24:00 test=1000 carry=+0.000
 
   """
 
-fn cut_off_at(line_number: Int, stdout: Str) -> CommandResult {
-  problem = "the last line has no line ending, so it may have been cut off"
-  CommandResult { exit_code: 1, stdout, stderr: "wellshare: line {line_number}: {problem}\n" }
-}
+const cut_off = "the last line has no line ending, so it may have been cut off"
 
 test "a total that's cut off isn't shared" with scenarios {
   with_tool(() => {
-    expect run_command("", input: "{twins}2027-01-01 total M 27") == cut_off_at(6, twins)
+    expect run_command("", input: "{twins}2027-01-01 total M 27") == refused(6, cut_off, twins)
   })
 }
 
@@ -276,7 +288,7 @@ test "a line that's cut off closes no day" with scenarios {
   rest = "2027-01-01 total M 2750\n2027-01-02 total M 2600\n2027-01-03T06:00 shut W1"
   with_tool(() => {
     scenarios.write_file("in", twins + rest)
-    expect run_command("in") == cut_off_at(8, twins + twins_first_rows)
+    expect run_command("in") == refused(8, cut_off, twins + twins_first_rows)
   })
 }
 
@@ -285,11 +297,11 @@ test "even a comment or a close needs its line ending" with scenarios {
   ending = each("# checked by the night sh", "2027-01-02 close")
   with_tool(() => {
     expect run_command("", input: twins + days + ending)
-      == cut_off_at(9, "{twins}{twins_first_rows}2027-01-01 close\n")
+      == refused(9, cut_off, "{twins}{twins_first_rows}2027-01-01 close\n")
   })
 }
 
-// Lines to follow `field`, each with what's printed as soon as the whole of it has come.
+// Lines to follow `one_well`, each with what's printed as soon as the whole of it has come.
 const feed: List<(Text, Text)> = [
   ("2027-01-01 total M 2750\n", ""),
   ("# später\r\n", "# später\n"),
@@ -304,12 +316,12 @@ const feed: List<(Text, Text)> = [
 fn feed_before(at: Int) -> (Text, Text) {
   input = feed[..at].map(((line, _)) => line).join("")
   printed = feed[..at].map(((_, text)) => text).join("")
-  (field + input, field + printed)
+  (one_well + input, one_well + printed)
 }
 
 test "a byte-order mark with nothing after it is a line that's cut off" with scenarios {
   with_tool(() => {
-    expect run_command("", input: "\u{feff}") == cut_off_at(1, "")
+    expect run_command("", input: "\u{feff}") == refused(1, cut_off, "")
   })
 }
 
@@ -321,8 +333,8 @@ test "wherever a line is cut off, only the whole lines before it count" with sce
     for size in 1..line.size {
       input = concat([whole, line[..size]])
       scenarios.write_file("in", input)
-      expect run_command("in") == cut_off_at(4 + at, printed)
-      expect run_command("", input: input) == cut_off_at(4 + at, printed)
+      expect run_command("in") == refused(4 + at, cut_off, printed)
+      expect run_command("", input: input) == refused(4 + at, cut_off, printed)
     }
   })
 }
@@ -330,8 +342,8 @@ test "wherever a line is cut off, only the whole lines before it count" with sce
 test "a line that comes a character at a time counts once it's whole" with scenarios {
   with_tool(() => {
     process = start_command("")
-    process.type_text("\u{feff}{field}")
-    var printed = copy field
+    process.type_text("\u{feff}{one_well}")
+    var printed = copy one_well
     for (line, text) in feed {
       for c in line.chars {
         expect tasks.sleep(10ms) is :woke
@@ -347,15 +359,12 @@ test "a line that comes a character at a time counts once it's whole" with scena
   })
 }
 
-fn stray_return_at(line_number: Int, stdout: Str) -> CommandResult {
-  problem = "there's a carriage return inside the line, and only LF or CR LF ends one"
-  CommandResult { exit_code: 1, stdout, stderr: "wellshare: line {line_number}: {problem}\n" }
-}
+const stray_return = "there's a carriage return inside the line, and only LF or CR LF ends one"
 
 test "a carriage return in a comment can't hide the next line" with scenarios {
   rest = "2027-01-01T06:00 shut W1 # pump\r2027-01-01T07:00 open W1\n2027-01-01 total M 2750\n"
   with_tool(() => {
-    expect run_command("", input: twins + rest) == stray_return_at(6, twins)
+    expect run_command("", input: twins + rest) == refused(6, stray_return, twins)
   })
 }
 
@@ -380,7 +389,7 @@ test "a carriage return is refused wherever more of the line follows it" with sc
   with_tool(() => {
     for place in 0..min(line.find_or_end('\r'), line.size - 1) {
       input = concat([whole, line[..place], returns, line[place..], "2027-01-09 close\n"])
-      expect run_command("", input: input) == stray_return_at(4 + at, printed)
+      expect run_command("", input: input) == refused(4 + at, stray_return, printed)
     }
   })
 }
@@ -389,8 +398,8 @@ test "only the last carriage return at the end of a line is dropped" with scenar
   entry = each("", " ", "# note", "2027-01-01 shut A", "2027-01-01 close # done")
   extra = "\r".repeat(each(0..3))
   with_tool(() => {
-    expect run_command("", input: "{field}{entry}{extra}\r\n")
-      == CommandResult { stdout: "{field}{entry}{extra}\n" }
+    expect run_command("", input: "{one_well}{entry}{extra}\r\n")
+      == CommandResult { stdout: "{one_well}{entry}{extra}\n" }
   })
 }
 
@@ -519,40 +528,24 @@ test "a dry well gives way to an untested one only on a day when they share a me
 
 test "a late line is refused without --late" with scenarios {
   input = """
-    2027-01-01 meter M
-    2027-01-01 well A M
-    2027-01-01 well B M
-    2027-01-01 test A 200 accepted
-    2027-01-01 test B 100 accepted
     2027-01-01 total M 300
     2027-01-02 total M 300
     2027-01-02 late 2027-01-01 total M 600
 
     """
   output = """
-    2027-01-01 meter M
-    2027-01-01 well A M
-    2027-01-01 well B M
-    2027-01-01 test A 200 accepted
-    2027-01-01 test B 100 accepted
     2027-01-01 share A 200 via=M open=24:00 test=200 carry=+0.000
     2027-01-01 share B 100 via=M open=24:00 test=100 carry=+0.000
 
     """
-  problem = "line 8: a late line needs the option --late DAYS"
+  problem = "a late line needs the option --late DAYS"
   with_tool(() => {
-    expect run_command("", input: input)
-      == CommandResult { exit_code: 1, stdout: output, stderr: "wellshare: {problem}\n" }
+    expect run_command("", input: tested_pair + input) == refused(8, problem, tested_pair + output)
   })
 }
 
 test "a late total is divided again, and only its differences are printed" with scenarios {
   input = """
-    2027-01-01 meter M
-    2027-01-01 well A M
-    2027-01-01 well B M
-    2027-01-01 test A 200 accepted
-    2027-01-01 test B 100 accepted
     2027-01-01 total M 100
     2027-01-02 total M 100
     2027-01-03 late 2027-01-01 total M 110  # meter proved
@@ -560,11 +553,6 @@ test "a late total is divided again, and only its differences are printed" with 
 
     """
   output = """
-    2027-01-01 meter M
-    2027-01-01 well A M
-    2027-01-01 well B M
-    2027-01-01 test A 200 accepted
-    2027-01-01 test B 100 accepted
     2027-01-01 share A 67 via=M open=24:00 test=200 carry=-0.333
     2027-01-01 share B 33 via=M open=24:00 test=100 carry=+0.333
     2027-01-02 share A 66 via=M open=24:00 test=200 carry=+0.333
@@ -577,17 +565,13 @@ test "a late total is divided again, and only its differences are printed" with 
 
     """
   with_tool(() => {
-    expect run_command("--late 2", input: input) == CommandResult { stdout: output }
+    expect run_command("--late 2", input: tested_pair + input)
+      == CommandResult { stdout: tested_pair + output }
   })
 }
 
 test "a late line that's too old is refused, and its day adjusts nothing" with scenarios {
   input = """
-    2027-01-01 meter M
-    2027-01-01 well A M
-    2027-01-01 well B M
-    2027-01-01 test A 200 accepted
-    2027-01-01 test B 100 accepted
     2027-01-01 total M 300
     2027-01-02 total M 300
     2027-01-04 total M 300
@@ -596,11 +580,6 @@ test "a late line that's too old is refused, and its day adjusts nothing" with s
 
     """
   output = """
-    2027-01-01 meter M
-    2027-01-01 well A M
-    2027-01-01 well B M
-    2027-01-01 test A 200 accepted
-    2027-01-01 test B 100 accepted
     2027-01-01 share A 200 via=M open=24:00 test=200 carry=+0.000
     2027-01-01 share B 100 via=M open=24:00 test=100 carry=+0.000
     2027-01-02 share A 200 via=M open=24:00 test=200 carry=+0.000
@@ -608,10 +587,10 @@ test "a late line that's too old is refused, and its day adjusts nothing" with s
     2027-01-04 late 2027-01-02 total M 600
 
     """
-  problem = "line 10: 2027-01-01 is too long before 2027-01-04 for --late 2"
+  problem = "2027-01-01 is too long before 2027-01-04 for --late 2"
   with_tool(() => {
-    expect run_command("--late 2", input: input)
-      == CommandResult { exit_code: 1, stdout: output, stderr: "wellshare: {problem}\n" }
+    expect run_command("--late 2", input: tested_pair + input)
+      == refused(10, problem, tested_pair + output)
   })
 }
 
@@ -673,11 +652,6 @@ test "late tests correct their days, and hold until the well's next" with scenar
 
 test "a late shutdown lasts until a later change undoes it" with scenarios {
   input = """
-    2027-01-01 meter M
-    2027-01-01 well A M
-    2027-01-01 well B M
-    2027-01-01 test A 200 accepted
-    2027-01-01 test B 100 accepted
     2027-01-01 total M 250
     2027-01-02 total M 200
     2027-01-03 total M 280
@@ -689,11 +663,6 @@ test "a late shutdown lasts until a later change undoes it" with scenarios {
 
     """
   output = """
-    2027-01-01 meter M
-    2027-01-01 well A M
-    2027-01-01 well B M
-    2027-01-01 test A 200 accepted
-    2027-01-01 test B 100 accepted
     2027-01-01 share A 167 via=M open=24:00 test=200 carry=-0.333
     2027-01-01 share B 83 via=M open=24:00 test=100 carry=+0.333
     2027-01-02 share A 133 via=M open=24:00 test=200 carry=+0.000
@@ -715,7 +684,8 @@ test "a late shutdown lasts until a later change undoes it" with scenarios {
 
     """
   with_tool(() => {
-    expect run_command("--late 30", input: input) == CommandResult { stdout: output }
+    expect run_command("--late 30", input: tested_pair + input)
+      == CommandResult { stdout: tested_pair + output }
   })
 }
 
@@ -781,11 +751,6 @@ test "a late routing moves a well's oil to another meter, into today" with scena
 
 test "a day with no lines can be corrected, and a day can be corrected again" with scenarios {
   input = """
-    2027-01-01 meter M
-    2027-01-01 well A M
-    2027-01-01 well B M
-    2027-01-01 test A 200 accepted
-    2027-01-01 test B 100 accepted
     2027-01-01 total M 300
     2027-01-03 late 2027-01-02 total M 90
     2027-01-03 late 2027-01-01 shut M
@@ -796,11 +761,6 @@ test "a day with no lines can be corrected, and a day can be corrected again" wi
 
     """
   output = """
-    2027-01-01 meter M
-    2027-01-01 well A M
-    2027-01-01 well B M
-    2027-01-01 test A 200 accepted
-    2027-01-01 test B 100 accepted
     2027-01-01 share A 200 via=M open=24:00 test=200 carry=+0.000
     2027-01-01 share B 100 via=M open=24:00 test=100 carry=+0.000
     2027-01-03 late 2027-01-02 total M 90
@@ -823,7 +783,8 @@ test "a day with no lines can be corrected, and a day can be corrected again" wi
 
     """
   with_tool(() => {
-    expect run_command("--late 7", input: input) == CommandResult { stdout: output }
+    expect run_command("--late 7", input: tested_pair + input)
+      == CommandResult { stdout: tested_pair + output }
   })
 }
 
@@ -853,24 +814,11 @@ test "a late routing that would make a loop on a later day is refused" with scen
     2027-01-03 share A 100 via=M/J open=24:00 test=none carry=+0.000
 
     """
-  problem = "line 10: on 2027-01-02, routing 'K' into 'J' would make a loop"
+  problem = "on 2027-01-02, routing 'K' into 'J' would make a loop"
   with_tool(() => {
-    expect run_command("--late 7", input: input)
-      == CommandResult { exit_code: 1, stdout: output, stderr: "wellshare: {problem}\n" }
+    expect run_command("--late 7", input: input) == refused(10, problem, output)
   })
 }
-
-const old_field = """
-  2027-01-01 meter M
-  2027-01-01 junction J M
-  2027-01-01 well A M
-  2027-01-01 well B J
-  2027-01-01 well C M
-  2027-01-01 test A 200 accepted
-  2027-01-01 test B 100 accepted
-  2027-01-01 test C 100 accepted
-
-  """
 
 test "a junction can't be retired" with scenarios {
   input = """
@@ -887,13 +835,9 @@ test "a junction can't be retired" with scenarios {
     2027-01-01 close
 
     """
-  problem = "line 11: 'J' is a junction, not a well"
+  problem = "'J' is a junction, not a well"
   with_tool(() => {
-    expect run_command("", input: old_field + input) == CommandResult {
-      exit_code: 1,
-      stdout: old_field + output,
-      stderr: "wellshare: {problem}\n",
-    }
+    expect run_command("", input: three_wells + input) == refused(11, problem, three_wells + output)
   })
 }
 
@@ -912,13 +856,10 @@ test "a retirement can't be late" with scenarios {
     2027-01-01 close
 
     """
-  problem = "line 11: expected: DATE late LINE, where LINE is a test, shut, open, route or total line with its own date"
+  problem = "expected: DATE late LINE, where LINE is a test, shut, open, route or total line with its own date"
   with_tool(() => {
-    expect run_command("--late 5", input: old_field + input) == CommandResult {
-      exit_code: 1,
-      stdout: old_field + output,
-      stderr: "wellshare: {problem}\n",
-    }
+    expect run_command("--late 5", input: three_wells + input)
+      == refused(11, problem, three_wells + output)
   })
 }
 
@@ -948,7 +889,8 @@ test "a retired well has no rows from that day on" with scenarios {
 
     """
   with_tool(() => {
-    expect run_command("", input: old_field + input) == CommandResult { stdout: old_field + output }
+    expect run_command("", input: three_wells + input)
+      == CommandResult { stdout: three_wells + output }
   })
 }
 
@@ -980,8 +922,8 @@ test "a junction with only retired wells keeps its subtotal, and opening it does
 
     """
   with_tool(() => {
-    expect run_command("--junctions", input: old_field + input)
-      == CommandResult { stdout: old_field + output }
+    expect run_command("--junctions", input: three_wells + input)
+      == CommandResult { stdout: three_wells + output }
   })
 }
 
@@ -1005,7 +947,8 @@ test "a meter with only retired wells has its total unallocated" with scenarios 
 
     """
   with_tool(() => {
-    expect run_command("", input: old_field + input) == CommandResult { stdout: old_field + output }
+    expect run_command("", input: three_wells + input)
+      == CommandResult { stdout: three_wells + output }
   })
 }
 
@@ -1034,13 +977,9 @@ test "a retired well can't be opened, and no other line brings it back" with sce
     2027-01-02 share C 200 via=M open=24:00 test=100 carry=+0.000
 
     """
-  problem = "line 17: 'B' is retired, so it can't be opened"
+  problem = "'B' is retired, so it can't be opened"
   with_tool(() => {
-    expect run_command("", input: old_field + input) == CommandResult {
-      exit_code: 1,
-      stdout: old_field + output,
-      stderr: "wellshare: {problem}\n",
-    }
+    expect run_command("", input: three_wells + input) == refused(17, problem, three_wells + output)
   })
 }
 
@@ -1068,8 +1007,8 @@ test "a late total for the day of a retirement goes to the other wells" with sce
 
     """
   with_tool(() => {
-    expect run_command("--late 5", input: old_field + input)
-      == CommandResult { stdout: old_field + output }
+    expect run_command("--late 5", input: three_wells + input)
+      == CommandResult { stdout: three_wells + output }
   })
 }
 
@@ -1085,8 +1024,8 @@ test "a well that flowed before it was retired has a last row for those liters" 
 
     """
   with_tool(() => {
-    expect run_command("", input: old_field + changes + totals)
-      == CommandResult { stdout: old_field + changes + output }
+    expect run_command("", input: three_wells + changes + totals)
+      == CommandResult { stdout: three_wells + changes + output }
   })
 }
 
@@ -1161,24 +1100,12 @@ test "a late opening at the minute of a retirement is refused" with scenarios {
     2027-01-02 share C 100 via=M open=24:00 test=100 carry=+0.000
 
     """
-  problem = "line 13: 'B' was retired at 2027-01-02T10:00, so it can't be opened from then on"
+  problem = "'B' was retired at 2027-01-02T10:00, so it can't be opened from then on"
   with_tool(() => {
-    expect run_command("--late 5", input: old_field + input) == CommandResult {
-      exit_code: 1,
-      stdout: old_field + output,
-      stderr: "wellshare: {problem}\n",
-    }
+    expect run_command("--late 5", input: three_wells + input)
+      == refused(13, problem, three_wells + output)
   })
 }
-
-const tested_pair = """
-  2027-01-01 meter M
-  2027-01-01 well A M
-  2027-01-01 well B M
-  2027-01-01 test A 200 accepted
-  2027-01-01 test B 100 accepted
-
-  """
 
 test "a mistyped test can be rejected on its own day" with scenarios {
   input = """
@@ -1333,13 +1260,10 @@ test "a late rejection can't match a test that was struck out on its own day" wi
     2027-01-02 share B 100 via=M open=24:00 test=100 carry=+0.000
 
     """
-  problem = "line 9: 'B' has no accepted test of 10000 on 2027-01-02 to strike out"
+  problem = "'B' has no accepted test of 10000 on 2027-01-02 to strike out"
   with_tool(() => {
-    expect run_command("--late 5", input: tested_pair + input) == CommandResult {
-      exit_code: 1,
-      stdout: tested_pair + output,
-      stderr: "wellshare: {problem}\n",
-    }
+    expect run_command("--late 5", input: tested_pair + input)
+      == refused(9, problem, tested_pair + output)
   })
 }
 
@@ -1567,13 +1491,10 @@ test "a late routing can't use a junction before the minute when it's added" wit
     2027-01-03 late 2027-01-02T12:00 route A J
 
     """
-  problem = "line 9: on 2027-01-02, there's no well, junction or meter named 'J'"
+  problem = "on 2027-01-02, there's no well, junction or meter named 'J'"
   with_tool(() => {
-    expect run_command("--late 5", input: tested_pair + input) == CommandResult {
-      exit_code: 1,
-      stdout: tested_pair + output,
-      stderr: "wellshare: {problem}\n",
-    }
+    expect run_command("--late 5", input: tested_pair + input)
+      == refused(9, problem, tested_pair + output)
   })
 }
 
@@ -1591,12 +1512,9 @@ test "a late routing into a well is refused, and its day adjusts nothing" with s
     2027-01-02 late 2027-01-01 total M 600
 
     """
-  problem = "line 8: on 2027-01-01, 'B' is a well, so nothing can flow into it"
+  problem = "on 2027-01-01, 'B' is a well, so nothing can flow into it"
   with_tool(() => {
-    expect run_command("--late 5", input: tested_pair + input) == CommandResult {
-      exit_code: 1,
-      stdout: tested_pair + output,
-      stderr: "wellshare: {problem}\n",
-    }
+    expect run_command("--late 5", input: tested_pair + input)
+      == refused(8, problem, tested_pair + output)
   })
 }
