@@ -1,16 +1,16 @@
-// These tests run the real main on a simulated machine.
-import tasks
-import server/scenarios { CommandResult, becomes_true, run_command, start_command }
+// Runs the real main on a simulated machine. This file has the tests of the command line, and what
+// the other such tests share. Those are in runs/, with a file for each subject.
+import server/scenarios { CommandResult, run_command }
 
 // The fields that runs start from.
-const one_well = """
+pub const one_well = """
   2027-01-01 meter M
   2027-01-01 well A M
   2027-01-01 test A 100 accepted
 
   """
 
-const tested_pair = """
+pub const tested_pair = """
   2027-01-01 meter M
   2027-01-01 well A M
   2027-01-01 well B M
@@ -20,7 +20,7 @@ const tested_pair = """
   """
 
 // One name is the start of the other, so a line that's cut off can still name a well.
-const twins = """
+pub const twins = """
   2027-01-01 meter M
   2027-01-01 well W1 M
   2027-01-01 well W12 M
@@ -29,7 +29,7 @@ const twins = """
 
   """
 
-const three_wells = """
+pub const three_wells = """
   2027-01-01 meter M
   2027-01-01 junction J M
   2027-01-01 well A M
@@ -42,92 +42,18 @@ const three_wells = """
   """
 
 // The machine has a file "in", with a total of 5 for `one_well`.
-fn with_tool(scene: fn()) {
+pub fn with_tool(scene: fn()) {
   scenarios.run(main, autostart: false, files: [("in", "{one_well}2027-01-01 total M 5\n")], scene)
 }
 
 // The result of a run that stops at a bad line.
-fn refused(line_number: Int, problem: Str, stdout: Str) -> CommandResult {
+pub fn refused(line_number: Int, problem: Str, stdout: Str) -> CommandResult {
   CommandResult { exit_code: 1, stdout, stderr: "wellshare: line {line_number}: {problem}\n" }
 }
 
 // A row of `one_well`.
-fn row_for_a(date: Str, liters: Int) -> Text {
+pub fn row_for_a(date: Str, liters: Int) -> Text {
   "{date} share A {liters} via=M open=24:00 test=100 carry=+0.000\n"
-}
-
-test "totals are replaced when their day closes, and other lines are copied" with scenarios {
-  input = """
-    # North field
-    2027-01-01 meter M
-    2027-01-01 junction J M
-    2027-01-01 well A J
-    2027-01-01 well B M
-    2027-01-01 well C M
-    2027-01-01 total M 900
-    2027-01-01T12:00 shut B   # pump failed
-    2027-01-01 test A 100 accepted
-    2027-01-01T13:00 test B 400 accepted
-
-    2027-01-03 shut M
-    2027-01-03 total M 7
-
-    """
-  output = """
-    # North field
-    2027-01-01 meter M
-    2027-01-01 junction J M
-    2027-01-01 well A J
-    2027-01-01 well B M
-    2027-01-01 well C M
-    2027-01-01T12:00 shut B   # pump failed
-    2027-01-01 test A 100 accepted
-    2027-01-01T13:00 test B 400 accepted
-
-    2027-01-01 share A 300 via=M/J open=24:00 test=100 carry=+0.000
-    2027-01-01 share B 600 via=M open=12:00 test=400 carry=+0.000
-    2027-01-01 share C 0 via=M open=24:00 test=none carry=+0.000
-    2027-01-03 shut M
-    2027-01-03 share A 0 via=M/J open=00:00 test=100 carry=+0.000
-    2027-01-03 share B 0 via=M open=00:00 test=400 carry=+0.000
-    2027-01-03 share C 0 via=M open=00:00 test=none carry=+0.000
-    2027-01-03 unallocated M 7
-
-    """
-  with_tool(() => {
-    expect run_command("", input: input) == CommandResult { stdout: output }
-  })
-}
-
-test "a total is never copied, however its line is written" with scenarios {
-  indent = each("", " \t")
-  gap = each(" ", "\t ")
-  tail = each("", " ", "\r", " # read at noon", "\t#", " #2027-01-01 total M 6")
-  liters = each(0, 5)
-  total = "{indent}2027-01-01{gap}total{gap}M{gap}{liters}{tail}\n"
-  with_tool(() => {
-    expect run_command("", input: one_well + total)
-      == CommandResult { stdout: one_well + row_for_a("2027-01-01", liters) }
-  })
-}
-
-test "any other line is copied as it was written" with scenarios {
-  entry = each(
-    "",
-    "# 2027-01-01 total M 5",
-    "2027-01-01 meter total",
-    "2027-01-01  junction J M",
-    "2027-01-01 well B#2\tM",
-    "2027-01-01T06:00 route A M",
-    "2027-01-01 shut A",
-    "2027-01-02 open A",
-    "2027-01-01 test A 007 rejected",
-    "2027-01-01 close",
-  )
-  input = "{one_well}{each("", " \t")}{entry}{each("", " ", " # a total, später")}\n"
-  with_tool(() => {
-    expect run_command("", input: input) == CommandResult { stdout: input }
-  })
 }
 
 test "a remainder is carried into the next day" with scenarios {
@@ -179,83 +105,6 @@ test "--junctions puts each junction's subtotal above what's behind it" with sce
   })
 }
 
-test "rows come out while the input is still open" with scenarios {
-  with_tool(() => {
-    process = start_command("")
-    process.type_text("{one_well}2027-01-01 total M 5\n")
-    expect becomes_true(1s, () => process.stdout() == one_well)
-
-    process.type_text("2027-01-02 total M 6\n")
-    first = one_well + row_for_a("2027-01-01", 5)
-    expect becomes_true(1s, () => process.stdout() == first)
-
-    process.type_text("2027-01-02 close\n")
-    second = first + row_for_a("2027-01-02", 6) + "2027-01-02 close\n"
-    expect becomes_true(1s, () => process.stdout() == second)
-
-    process.close_input()
-    expect process.wait_for_exit(1s) == 0 and process.stdout() == second
-  })
-}
-
-table Mistake  | lines: Str             | problem: Str {
-  earlier_day  | "2026-12-31 shut A"    | "2026-12-31 is out of order, since it follows 2027-01-01"
-  second_total | "2027-01-01 total M 5" | "'M' already has a total for 2027-01-01"
-  unknown_name | "2027-01-01 shut X"    | "there's no well, junction or meter named 'X'"
-  wrong_case   | "2027-01-01 shut a"    | "there's no well, junction or meter named 'a'"
-  bad_syntax   | "2027-01-02 shut"      | "expected: DATE shut NAME"
-}
-
-test "a bad line stops the run, and the open day gets no rows" with scenarios {
-  mistake = each(Mistake.all)
-  with_tool(() => {
-    expect run_command(
-      "",
-      input: "{one_well}2027-01-01 total M 5\n{mistake.lines}\n2027-01-09 close\n",
-    ) == refused(5, mistake.problem, one_well)
-  })
-}
-
-test "a line that isn't UTF-8 is refused, even in a comment" with scenarios {
-  with_tool(() => {
-    scenarios.write_file("in", concat(["{one_well}2027-01-01 total M 5\n# ", [0xff], "\n"]))
-    expect run_command("in") == refused(5, "the line isn't UTF-8", one_well)
-  })
-}
-
-test "a day keeps its rows when the next day's first line can't be applied" with scenarios {
-  problem = "there's no well, junction or meter named 'X'"
-  with_tool(() => {
-    expect run_command("", input: "{one_well}2027-01-01 total M 5\n2027-01-02 shut X\n")
-      == refused(5, problem, one_well + row_for_a("2027-01-01", 5))
-  })
-}
-
-test "a day that's refused as it closes prints no rows, even for a sound meter" with scenarios {
-  var setup = "{one_well}2027-01-01 meter J0\n"
-  for level in 1..=4096 { setup.add("2027-01-01 junction J{level} J{level - 1}\n") }
-  totals = "2027-01-01 total M 5\n2027-01-02 total M 6\n2027-01-02 total J0 7\n"
-  (ending, line_number) =
-    each(("", 4103), ("2027-01-02 close\n", 4104), ("2027-01-03 shut A\n", 4104))
-  problem = "the network behind 'J0' is more than 4096 levels deep"
-  with_tool(() => {
-    expect run_command("", input: setup + totals + ending)
-      == refused(line_number, problem, setup + row_for_a("2027-01-01", 5))
-  })
-}
-
-test "times can't go back, and a closed day stays closed" with scenarios {
-  with_tool(() => {
-    noon = "{one_well}2027-01-01T12:00 {each("shut A", "test A 1 rejected")}\n"
-    expect run_command("", input: "{noon}2027-01-01T11:59 test A 1 accepted\n").stderr
-      == "wellshare: line 5: 11:59 is out of order, since it follows 12:00\n"
-    expect run_command("", input: "{noon}2027-01-01 open A\n").stderr
-      == "wellshare: line 5: a change with no time is at 00:00, which is out of order, since it follows 12:00\n"
-    expect run_command("", input: "{one_well}2027-01-01 close\n2027-01-01 total M 1\n").stderr
-      == "wellshare: line 5: 2027-01-01 is already closed\n"
-  })
-}
-
 test "the command line" with scenarios {
   with_tool(() => {
     expect run_command("in") == CommandResult { stdout: one_well + row_for_a("2027-01-01", 5) }
@@ -267,139 +116,6 @@ test "the command line" with scenarios {
     for words in ["--late DAYS", "DATE late LINE", "DATE adjust THEN share WELL CHANGE"] {
       expect run_command("--help").stdout.contains(words)
     }
-  })
-}
-
-const twins_first_rows = """
-  2027-01-01 share W1 1375 via=M open=24:00 test=1000 carry=+0.000
-  2027-01-01 share W12 1375 via=M open=24:00 test=1000 carry=+0.000
-
-  """
-
-const cut_off = "the last line has no line ending, so it may have been cut off"
-
-test "a total that's cut off isn't shared" with scenarios {
-  with_tool(() => {
-    expect run_command("", input: "{twins}2027-01-01 total M 27") == refused(6, cut_off, twins)
-  })
-}
-
-test "a line that's cut off closes no day" with scenarios {
-  rest = "2027-01-01 total M 2750\n2027-01-02 total M 2600\n2027-01-03T06:00 shut W1"
-  with_tool(() => {
-    scenarios.write_file("in", twins + rest)
-    expect run_command("in") == refused(8, cut_off, twins + twins_first_rows)
-  })
-}
-
-test "even a comment or a close needs its line ending" with scenarios {
-  days = "2027-01-01 total M 2750\n2027-01-01 close\n2027-01-02 total M 2600\n"
-  ending = each("# checked by the night sh", "2027-01-02 close")
-  with_tool(() => {
-    expect run_command("", input: twins + days + ending)
-      == refused(9, cut_off, "{twins}{twins_first_rows}2027-01-01 close\n")
-  })
-}
-
-// Lines to follow `one_well`, each with what's printed as soon as the whole of it has come.
-const feed: List<(Text, Text)> = [
-  ("2027-01-01 total M 2750\n", ""),
-  ("# später\r\n", "# später\n"),
-  (" \n", " \n"),
-  ("2027-01-02 total M 26 # late\r\r\n", row_for_a("2027-01-01", 2750)),
-  ("2027-01-02 close\r\n", row_for_a("2027-01-02", 26) + "2027-01-02 close\n"),
-  ("2027-01-03 well B12 M\n", "2027-01-03 well B12 M\n"),
-  ("2027-01-03T06:00 shut B12\n", "2027-01-03T06:00 shut B12\n"),
-]
-
-// The input up to that line of the feed, and what it prints.
-fn feed_before(at: Int) -> (Text, Text) {
-  input = feed[..at].map(((line, _)) => line).join("")
-  printed = feed[..at].map(((_, text)) => text).join("")
-  (one_well + input, one_well + printed)
-}
-
-test "a byte-order mark with nothing after it is a line that's cut off" with scenarios {
-  with_tool(() => {
-    expect run_command("", input: "\u{feff}") == refused(1, cut_off, "")
-  })
-}
-
-test "wherever a line is cut off, only the whole lines before it count" with scenarios {
-  at = each(0..feed.size)
-  (whole, printed) = feed_before(at)
-  line = feed[at].0.bytes
-  with_tool(() => {
-    for size in 1..line.size {
-      input = concat([whole, line[..size]])
-      scenarios.write_file("in", input)
-      expect run_command("in") == refused(4 + at, cut_off, printed)
-      expect run_command("", input: input) == refused(4 + at, cut_off, printed)
-    }
-  })
-}
-
-test "a line that comes a character at a time counts once it's whole" with scenarios {
-  with_tool(() => {
-    process = start_command("")
-    process.type_text("\u{feff}{one_well}")
-    var printed = copy one_well
-    for (line, text) in feed {
-      for c in line.chars {
-        expect tasks.sleep(10ms) is :woke
-        expect process.stdout() == printed
-        process.type_text("{c}")
-      }
-
-      printed.add(text)
-    }
-
-    process.close_input()
-    expect process.wait_for_exit(1s) == 0 and process.stdout() == printed
-  })
-}
-
-const stray_return = "there's a carriage return inside the line, and only LF or CR LF ends one"
-
-test "a carriage return in a comment can't hide the next line" with scenarios {
-  rest = "2027-01-01T06:00 shut W1 # pump\r2027-01-01T07:00 open W1\n2027-01-01 total M 2750\n"
-  with_tool(() => {
-    expect run_command("", input: twins + rest) == refused(6, stray_return, twins)
-  })
-}
-
-test "carriage returns can end a line" with scenarios {
-  copied = "{twins}2027-01-01T06:00 shut W1 # pump\n2027-01-01T07:00 open W1\n"
-  input = copied.replace("\n", "\r\n") + "2027-01-01 total M 2750 # ticket 4\r\r\n"
-  output = """
-    2027-01-01 share W1 1346 via=M open=23:00 test=1000 carry=-0.255
-    2027-01-01 share W12 1404 via=M open=24:00 test=1000 carry=+0.255
-
-    """
-  with_tool(() => {
-    expect run_command("", input: input) == CommandResult { stdout: copied + output }
-  })
-}
-
-test "a carriage return is refused wherever more of the line follows it" with scenarios {
-  at = each(0..feed.size)
-  (whole, printed) = feed_before(at)
-  line = feed[at].0.bytes
-  returns = each("\r", "\r\r")
-  with_tool(() => {
-    for place in 0..min(line.find_or_end('\r'), line.size - 1) {
-      input = concat([whole, line[..place], returns, line[place..], "2027-01-09 close\n"])
-      expect run_command("", input: input) == refused(4 + at, stray_return, printed)
-    }
-  })
-}
-
-test "only the last carriage return at the end of a line is dropped" with scenarios {
-  entry = each("", " ", "# note", "2027-01-01 shut A", "2027-01-01 close # done")
-  extra = "\r".repeat(each(0..3))
-  with_tool(() => {
-    expect run_command("", input: "{one_well}{entry}{extra}\r\n")
-      == CommandResult { stdout: "{one_well}{entry}{extra}\n" }
   })
 }
 
