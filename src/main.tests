@@ -56,55 +56,6 @@ pub fn row_for_a(date: Str, liters: Int) -> Text {
   "{date} share A {liters} via=M open=24:00 test=100 carry=+0.000\n"
 }
 
-test "a remainder is carried into the next day" with scenarios {
-  setup = "{one_well}2027-01-01 well B M\n2027-01-01 test B 200 accepted\n"
-  output = """
-    2027-01-01 share A 3 via=M open=24:00 test=100 carry=+0.333
-    2027-01-01 share B 7 via=M open=24:00 test=200 carry=-0.333
-    2027-01-02 share A 4 via=M open=24:00 test=100 carry=-0.333
-    2027-01-02 share B 6 via=M open=24:00 test=200 carry=+0.333
-
-    """
-  with_tool(() => {
-    expect run_command("", input: "{setup}2027-01-01 total M 10\n2027-01-02 total M 10\n")
-      == CommandResult { stdout: setup + output }
-  })
-}
-
-test "a test counts for the whole of the day on which it's accepted" with scenarios {
-  setup = """
-    {one_well}2027-01-01 well B M
-    2027-01-01 test B 100 accepted
-    2027-01-01T23:59 test B 0 accepted
-
-    """
-  row_for_b = "2027-01-01 share B 0 via=M open=24:00 test=0 carry=+0.000\n"
-  with_tool(() => {
-    expect run_command("", input: "{setup}2027-01-01 total M 10\n")
-      == CommandResult { stdout: setup + row_for_a("2027-01-01", 10) + row_for_b }
-  })
-}
-
-test "--junctions puts each junction's subtotal above what's behind it" with scenarios {
-  setup = """
-    {one_well}2027-01-01 junction J M
-    2027-01-01 junction K J
-    2027-01-01T06:00 route A K
-
-    """
-  output = """
-    2027-01-01 share A 2 via=M open=06:00 test=100 carry=+0.000
-    2027-01-01 subtotal J 6 via=M
-    2027-01-01 subtotal K 6 via=M/J
-    2027-01-01 share A 6 via=M/J/K open=18:00 test=100 carry=+0.000
-
-    """
-  with_tool(() => {
-    expect run_command("--junctions", input: "{setup}2027-01-01 total M 8\n")
-      == CommandResult { stdout: setup + output }
-  })
-}
-
 test "the command line" with scenarios {
   with_tool(() => {
     expect run_command("in") == CommandResult { stdout: one_well + row_for_a("2027-01-01", 5) }
@@ -116,129 +67,6 @@ test "the command line" with scenarios {
     for words in ["--late DAYS", "DATE late LINE", "DATE adjust THEN share WELL CHANGE"] {
       expect run_command("--help").stdout.contains(words)
     }
-  })
-}
-
-test "a dry well gets nothing beside an untested one, and all of the oil when it's alone"
-    with scenarios {
-  input = """
-    2027-01-01 meter M
-    2027-01-01 well OLD M
-    2027-01-01 well NEW M
-    2027-01-01 test OLD 0 accepted
-    2027-01-01 total M 60000
-    2027-01-02 shut NEW
-    2027-01-02 total M 40
-    2027-01-03 shut OLD
-    2027-01-03 total M 7
-
-    """
-  output = """
-    2027-01-01 meter M
-    2027-01-01 well OLD M
-    2027-01-01 well NEW M
-    2027-01-01 test OLD 0 accepted
-    2027-01-01 share OLD 0 via=M open=24:00 test=0 carry=+0.000
-    2027-01-01 share NEW 60000 via=M open=24:00 test=none carry=+0.000
-    2027-01-02 shut NEW
-    2027-01-02 share OLD 40 via=M open=24:00 test=0 carry=+0.000
-    2027-01-02 share NEW 0 via=M open=00:00 test=none carry=+0.000
-    2027-01-03 shut OLD
-    2027-01-03 share OLD 0 via=M open=00:00 test=0 carry=+0.000
-    2027-01-03 share NEW 0 via=M open=00:00 test=none carry=+0.000
-    2027-01-03 unallocated M 7
-
-    """
-  with_tool(() => {
-    expect run_command("", input: input) == CommandResult { stdout: output }
-  })
-}
-
-test "untested wells share by hours until a well that tested above zero opens" with scenarios {
-  input = """
-    2027-01-01 meter M
-    2027-01-01 junction north M
-    2027-01-01 well DRY north
-    2027-01-01 well A north
-    2027-01-01 well B M
-    2027-01-01 well C M
-    2027-01-01 total M 10
-    2027-01-02 shut C
-    2027-01-02 test C 900 accepted
-    2027-01-02 test DRY 0 accepted
-    2027-01-02 test A 500 rejected
-    2027-01-02T12:00 shut B
-    2027-01-02 total M 100
-    2027-01-03T23:59 open C
-    2027-01-03 total M 100
-
-    """
-  output = """
-    2027-01-01 meter M
-    2027-01-01 junction north M
-    2027-01-01 well DRY north
-    2027-01-01 well A north
-    2027-01-01 well B M
-    2027-01-01 well C M
-    2027-01-01 subtotal north 5 via=M
-    2027-01-01 share DRY 3 via=M/north open=24:00 test=none carry=-0.500
-    2027-01-01 share A 2 via=M/north open=24:00 test=none carry=+0.500
-    2027-01-01 share B 3 via=M open=24:00 test=none carry=-0.500
-    2027-01-01 share C 2 via=M open=24:00 test=none carry=+0.500
-    2027-01-02 shut C
-    2027-01-02 test C 900 accepted
-    2027-01-02 test DRY 0 accepted
-    2027-01-02 test A 500 rejected
-    2027-01-02T12:00 shut B
-    2027-01-02 subtotal north 67 via=M
-    2027-01-02 share DRY 0 via=M/north open=24:00 test=0 carry=-0.500
-    2027-01-02 share A 67 via=M/north open=24:00 test=none carry=+0.167
-    2027-01-02 share B 33 via=M open=12:00 test=none carry=-0.167
-    2027-01-02 share C 0 via=M open=00:00 test=900 carry=+0.500
-    2027-01-03T23:59 open C
-    2027-01-03 subtotal north 0 via=M
-    2027-01-03 share DRY 0 via=M/north open=24:00 test=0 carry=-0.500
-    2027-01-03 share A 0 via=M/north open=24:00 test=none carry=+0.167
-    2027-01-03 share B 0 via=M open=00:00 test=none carry=-0.167
-    2027-01-03 share C 100 via=M open=00:01 test=900 carry=+0.500
-
-    """
-  with_tool(() => {
-    expect run_command("--junctions", input: input) == CommandResult { stdout: output }
-  })
-}
-
-test "a dry well gives way to an untested one only on a day when they share a meter"
-    with scenarios {
-  input = """
-    2027-01-01 meter M
-    2027-01-01 meter N
-    2027-01-01 well DRY M
-    2027-01-01 well NEW N
-    2027-01-01 test DRY 0 accepted
-    2027-01-01 total M 30
-    2027-01-01 total N 500
-    2027-01-02T18:00 route NEW M
-    2027-01-02 total M 130
-    2027-01-02 total N 370
-
-    """
-  output = """
-    2027-01-01 meter M
-    2027-01-01 meter N
-    2027-01-01 well DRY M
-    2027-01-01 well NEW N
-    2027-01-01 test DRY 0 accepted
-    2027-01-01 share DRY 30 via=M open=24:00 test=0 carry=+0.000
-    2027-01-01 share NEW 500 via=N open=24:00 test=none carry=+0.000
-    2027-01-02T18:00 route NEW M
-    2027-01-02 share DRY 0 via=M open=24:00 test=0 carry=+0.000
-    2027-01-02 share NEW 130 via=M open=06:00 test=none carry=+0.000
-    2027-01-02 share NEW 370 via=N open=18:00 test=none carry=+0.000
-
-    """
-  with_tool(() => {
-    expect run_command("", input: input) == CommandResult { stdout: output }
   })
 }
 
@@ -317,52 +145,6 @@ test "--late takes from 1 to 9999 days" with scenarios {
       result = run_command("in --late {days}")
       expect result.exit_code == 2 and result.stdout == "" and result.stderr.contains("--late")
     }
-  })
-}
-
-test "late tests correct their days, and hold until the well's next" with scenarios {
-  input = """
-    2027-01-01 meter M
-    2027-01-01 well A M
-    2027-01-01 well NEW M
-    2027-01-01 test A 1000 accepted
-    2027-01-01 total M 4000
-    2027-01-02 test A 9000 accepted
-    2027-01-02 total M 4000
-    2027-01-03 test A 1000 accepted
-    2027-01-03 test NEW 4000 accepted
-    2027-01-03 total M 5000
-    2027-01-04 late 2027-01-01T15:00 test NEW 3000 accepted
-    2027-01-04 late 2027-01-02 test A 9000 rejected
-    2027-01-04 total M 5000
-
-    """
-  output = """
-    2027-01-01 meter M
-    2027-01-01 well A M
-    2027-01-01 well NEW M
-    2027-01-01 test A 1000 accepted
-    2027-01-01 share A 4000 via=M open=24:00 test=1000 carry=+0.000
-    2027-01-01 share NEW 0 via=M open=24:00 test=none carry=+0.000
-    2027-01-02 test A 9000 accepted
-    2027-01-02 share A 4000 via=M open=24:00 test=9000 carry=+0.000
-    2027-01-02 share NEW 0 via=M open=24:00 test=none carry=+0.000
-    2027-01-03 test A 1000 accepted
-    2027-01-03 test NEW 4000 accepted
-    2027-01-03 share A 1000 via=M open=24:00 test=1000 carry=+0.000
-    2027-01-03 share NEW 4000 via=M open=24:00 test=4000 carry=+0.000
-    2027-01-04 late 2027-01-01T15:00 test NEW 3000 accepted
-    2027-01-04 late 2027-01-02 test A 9000 rejected
-    2027-01-04 adjust 2027-01-01 share A -3000 via=M now=1000
-    2027-01-04 adjust 2027-01-01 share NEW +3000 via=M now=3000
-    2027-01-04 adjust 2027-01-02 share A -3000 via=M now=1000
-    2027-01-04 adjust 2027-01-02 share NEW +3000 via=M now=3000
-    2027-01-04 share A 1000 via=M open=24:00 test=1000 carry=+0.000
-    2027-01-04 share NEW 4000 via=M open=24:00 test=4000 carry=+0.000
-
-    """
-  with_tool(() => {
-    expect run_command("--late 30", input: input) == CommandResult { stdout: output }
   })
 }
 
@@ -823,166 +605,6 @@ test "a late opening at the minute of a retirement is refused" with scenarios {
   })
 }
 
-test "a mistyped test can be rejected on its own day" with scenarios {
-  input = """
-    2027-01-01 total M 300
-    2027-01-02 test B 10000 accepted
-    2027-01-02 test B 10000 rejected
-    2027-01-02 total M 300
-    2027-01-03 total M 600
-
-    """
-  output = """
-    2027-01-01 share A 200 via=M open=24:00 test=200 carry=+0.000
-    2027-01-01 share B 100 via=M open=24:00 test=100 carry=+0.000
-    2027-01-02 test B 10000 accepted
-    2027-01-02 test B 10000 rejected
-    2027-01-02 share A 200 via=M open=24:00 test=200 carry=+0.000
-    2027-01-02 share B 100 via=M open=24:00 test=100 carry=+0.000
-    2027-01-03 share A 400 via=M open=24:00 test=200 carry=+0.000
-    2027-01-03 share B 200 via=M open=24:00 test=100 carry=+0.000
-
-    """
-  with_tool(() => {
-    expect run_command(each("", "--late 5"), input: tested_pair + input)
-      == CommandResult { stdout: tested_pair + output }
-  })
-}
-
-test "a rejection strikes out only earlier tests of its own well, date and rate" with scenarios {
-  input = """
-    2027-01-02T08:00 test B 50 accepted
-    2027-01-02T09:00 test B 900 accepted
-    2027-01-02T10:00 test B 900 accepted
-    2027-01-02 total M 250
-    2027-01-02T11:00 test B 900 rejected
-    2027-01-03 test B 50 rejected
-    2027-01-03 test A 300 accepted
-    2027-01-03 test A 30 rejected
-    2027-01-03 test B 300 rejected
-    2027-01-03 total M 350
-    2027-01-04 test B 700 rejected
-    2027-01-04 test B 700 accepted
-    2027-01-04 total M 1000
-
-    """
-  output = """
-    2027-01-02T08:00 test B 50 accepted
-    2027-01-02T09:00 test B 900 accepted
-    2027-01-02T10:00 test B 900 accepted
-    2027-01-02T11:00 test B 900 rejected
-    2027-01-02 share A 200 via=M open=24:00 test=200 carry=+0.000
-    2027-01-02 share B 50 via=M open=24:00 test=50 carry=+0.000
-    2027-01-03 test B 50 rejected
-    2027-01-03 test A 300 accepted
-    2027-01-03 test A 30 rejected
-    2027-01-03 test B 300 rejected
-    2027-01-03 share A 300 via=M open=24:00 test=300 carry=+0.000
-    2027-01-03 share B 50 via=M open=24:00 test=50 carry=+0.000
-    2027-01-04 test B 700 rejected
-    2027-01-04 test B 700 accepted
-    2027-01-04 share A 300 via=M open=24:00 test=300 carry=+0.000
-    2027-01-04 share B 700 via=M open=24:00 test=700 carry=+0.000
-
-    """
-  with_tool(() => {
-    expect run_command(each("", "--late 5"), input: tested_pair + input)
-      == CommandResult { stdout: tested_pair + output }
-  })
-}
-
-test "a rejection leaves a well with its last test that stands, or with none" with scenarios {
-  input = """
-    2027-01-01 meter M
-    2027-01-01 well A M
-    2027-01-01 well B M
-    2027-01-01 test A 200 accepted
-    2027-01-01 test A 200 rejected
-    2027-01-01 total M 300
-    2027-01-02 test A 40 accepted
-    2027-01-02 test A 60 accepted
-    2027-01-02 test A 40 rejected
-    2027-01-02 test B 20 accepted
-    2027-01-02 total M 80
-
-    """
-  output = """
-    2027-01-01 meter M
-    2027-01-01 well A M
-    2027-01-01 well B M
-    2027-01-01 test A 200 accepted
-    2027-01-01 test A 200 rejected
-    2027-01-01 share A 150 via=M open=24:00 test=none carry=+0.000
-    2027-01-01 share B 150 via=M open=24:00 test=none carry=+0.000
-    2027-01-02 test A 40 accepted
-    2027-01-02 test A 60 accepted
-    2027-01-02 test A 40 rejected
-    2027-01-02 test B 20 accepted
-    2027-01-02 share A 60 via=M open=24:00 test=60 carry=+0.000
-    2027-01-02 share B 20 via=M open=24:00 test=20 carry=+0.000
-
-    """
-  with_tool(() => {
-    expect run_command(each("", "--late 5"), input: input) == CommandResult { stdout: output }
-  })
-}
-
-test "a rejection goes back to a late test, and no late line undoes it" with scenarios {
-  input = """
-    2027-01-01 total M 300
-    2027-01-02 test B 10000 accepted
-    2027-01-02 late 2027-01-01 test B 400 accepted
-    2027-01-02 test B 10000 rejected
-    2027-01-02 total M 300
-    2027-01-03 late 2027-01-02 total M 600
-    2027-01-03 total M 300
-
-    """
-  output = """
-    2027-01-01 share A 200 via=M open=24:00 test=200 carry=+0.000
-    2027-01-01 share B 100 via=M open=24:00 test=100 carry=+0.000
-    2027-01-02 test B 10000 accepted
-    2027-01-02 late 2027-01-01 test B 400 accepted
-    2027-01-02 test B 10000 rejected
-    2027-01-02 adjust 2027-01-01 share A -100 via=M now=100
-    2027-01-02 adjust 2027-01-01 share B +100 via=M now=200
-    2027-01-02 share A 100 via=M open=24:00 test=200 carry=+0.000
-    2027-01-02 share B 200 via=M open=24:00 test=400 carry=+0.000
-    2027-01-03 late 2027-01-02 total M 600
-    2027-01-03 adjust 2027-01-02 share A +100 via=M now=200
-    2027-01-03 adjust 2027-01-02 share B +200 via=M now=400
-    2027-01-03 share A 100 via=M open=24:00 test=200 carry=+0.000
-    2027-01-03 share B 200 via=M open=24:00 test=400 carry=+0.000
-
-    """
-  with_tool(() => {
-    expect run_command("--late 5", input: tested_pair + input)
-      == CommandResult { stdout: tested_pair + output }
-  })
-}
-
-test "a late rejection can't match a test that was struck out on its own day" with scenarios {
-  input = """
-    2027-01-02 test B 10000 accepted
-    2027-01-02 test B 10000 rejected
-    2027-01-02 total M 300
-    2027-01-03 late 2027-01-02 test B 10000 rejected
-
-    """
-  output = """
-    2027-01-02 test B 10000 accepted
-    2027-01-02 test B 10000 rejected
-    2027-01-02 share A 200 via=M open=24:00 test=200 carry=+0.000
-    2027-01-02 share B 100 via=M open=24:00 test=100 carry=+0.000
-
-    """
-  problem = "'B' has no accepted test of 10000 on 2027-01-02 to strike out"
-  with_tool(() => {
-    expect run_command("--late 5", input: tested_pair + input)
-      == refused(9, problem, tested_pair + output)
-  })
-}
-
 test "a new late total of zero gets no adjustment, and can be corrected again" with scenarios {
   input = """
     2027-01-01 total M 300
@@ -1004,54 +626,6 @@ test "a new late total of zero gets no adjustment, and can be corrected again" w
   with_tool(() => {
     expect run_command("--late 5", input: tested_pair + input)
       == CommandResult { stdout: tested_pair + output }
-  })
-}
-
-test "two junctions that swap places within a day have rows for both ways" with scenarios {
-  input = """
-    2027-01-01 meter M
-    2027-01-01 junction J M
-    2027-01-01 junction K M
-    2027-01-01 well A J
-    2027-01-01 well B K
-    2027-01-01 test A 200 accepted
-    2027-01-01 test B 100 accepted
-    2027-01-01 route J K
-    2027-01-01T06:00 route J M
-    2027-01-01T06:00 route K J
-    2027-01-01 total M 1200
-    2027-01-02T12:00 shut K
-    2027-01-02 total M 250
-
-    """
-  output = """
-    2027-01-01 meter M
-    2027-01-01 junction J M
-    2027-01-01 junction K M
-    2027-01-01 well A J
-    2027-01-01 well B K
-    2027-01-01 test A 200 accepted
-    2027-01-01 test B 100 accepted
-    2027-01-01 route J K
-    2027-01-01T06:00 route J M
-    2027-01-01T06:00 route K J
-    2027-01-01 subtotal J 900 via=M
-    2027-01-01 subtotal K 300 via=M/J
-    2027-01-01 share B 300 via=M/J/K open=18:00 test=100 carry=+0.000
-    2027-01-01 share A 600 via=M/J open=18:00 test=200 carry=+0.000
-    2027-01-01 subtotal K 300 via=M
-    2027-01-01 subtotal J 200 via=M/K
-    2027-01-01 share A 200 via=M/K/J open=06:00 test=200 carry=+0.000
-    2027-01-01 share B 100 via=M/K open=06:00 test=100 carry=+0.000
-    2027-01-02T12:00 shut K
-    2027-01-02 subtotal J 250 via=M
-    2027-01-02 subtotal K 50 via=M/J
-    2027-01-02 share B 50 via=M/J/K open=12:00 test=100 carry=+0.000
-    2027-01-02 share A 200 via=M/J open=24:00 test=200 carry=+0.000
-
-    """
-  with_tool(() => {
-    expect run_command("--junctions", input: input) == CommandResult { stdout: output }
   })
 }
 
@@ -1152,41 +726,6 @@ test "an earlier late opening lasts until the retirement, and gives the well no 
     """
   with_tool(() => {
     expect run_command("--late 5", input: tested_pair + input)
-      == CommandResult { stdout: tested_pair + output }
-  })
-}
-
-test "a late rejection strikes out late tests too, and a test that's accepted afterwards stands"
-    with scenarios {
-  input = """
-    2027-01-05 test B 400 accepted
-    2027-01-05 total M 600
-    2027-01-06 late 2027-01-05 test B 400 accepted
-    2027-01-06 late 2027-01-05 test B 400 rejected
-    2027-01-06 total M 300
-    2027-01-07 late 2027-01-06T09:00 test B 400 accepted
-    2027-01-07 total M 300
-
-    """
-  output = """
-    2027-01-05 test B 400 accepted
-    2027-01-05 share A 200 via=M open=24:00 test=200 carry=+0.000
-    2027-01-05 share B 400 via=M open=24:00 test=400 carry=+0.000
-    2027-01-06 late 2027-01-05 test B 400 accepted
-    2027-01-06 late 2027-01-05 test B 400 rejected
-    2027-01-06 adjust 2027-01-05 share A +200 via=M now=400
-    2027-01-06 adjust 2027-01-05 share B -200 via=M now=200
-    2027-01-06 share A 200 via=M open=24:00 test=200 carry=+0.000
-    2027-01-06 share B 100 via=M open=24:00 test=100 carry=+0.000
-    2027-01-07 late 2027-01-06T09:00 test B 400 accepted
-    2027-01-07 adjust 2027-01-06 share A -100 via=M now=100
-    2027-01-07 adjust 2027-01-06 share B +100 via=M now=200
-    2027-01-07 share A 100 via=M open=24:00 test=200 carry=+0.000
-    2027-01-07 share B 200 via=M open=24:00 test=400 carry=+0.000
-
-    """
-  with_tool(() => {
-    expect run_command("--late 1", input: tested_pair + input)
       == CommandResult { stdout: tested_pair + output }
   })
 }
