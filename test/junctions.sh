@@ -1,6 +1,7 @@
 #!/bin/sh
 # Checks that late lines take $PROGRAM no longer in a field with junctions enough to be too deep.
 set -e
+. "$(dirname "$0")/streams.sh"
 . "$(dirname "$0")/timing.sh"
 
 # January at 1,000 meters with 10,000 wells, three levels deep, and then late lines of one kind.

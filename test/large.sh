@@ -1,15 +1,12 @@
 #!/bin/sh
 # Runs large inputs through the built program, $PROGRAM.
 set -e
+. "$(dirname "$0")/streams.sh"
 
 # A month of 10,000 wells behind 500 junctions, with the largest volumes and 200 changes a day.
-awk 'BEGIN {
-  print "2027-01-01 meter J0"
-  for (j = 1; j <= 500; j++) print "2027-01-01 junction J" j, "J" int((j - 1) / 8)
-  for (w = 0; w < 10000; w++) {
-    print "2027-01-01 well W" w, "J" w % 501
-    printf "2027-01-01 test W%d %.0f accepted\n", w, 1000000000000 - w * 99999989
-  }
+awk "$field"'BEGIN {
+  add_field(10000)
+  test_high(10000)
   for (day = 1; day <= 31; day++) {
     for (n = 0; n < 200; n++) {
       stamp = sprintf("2027-01-%02dT%02d:%02d", day, n * 7 / 60, n * 7 % 60)

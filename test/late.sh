@@ -1,27 +1,22 @@
 #!/bin/sh
 # Runs a large field with late lines through the built program, $PROGRAM.
 set -e
+. "$(dirname "$0")/streams.sh"
 
 # 61 days of 5,000 wells behind 500 junctions. The last day has 200 late lines of one kind, which
 # are spread over the 60 days before it.
 stream() {
-  awk -v kind="$1" '
-    function date(day) { return sprintf("2027-%02d-%02d", day < 31 ? 3 : 4, day % 31 + 1) }
-    BEGIN {
-      print date(0), "meter J0"
-      for (j = 1; j <= 500; j++) print date(0), "junction J" j, "J" int((j - 1) / 8)
-      for (w = 0; w < 5000; w++) {
-        print date(0), "well W" w, "J" w % 501
-        print date(0), "test W" w, 1000 + w * 37 % 900, "accepted"
-      }
-      for (day = 0; day <= 60; day++) print date(day), "total J0", 7000001 + day
-      for (n = 0; n < 200; n++) {
-        if (kind == "test") line = "test W" n * 25 " " 3000 + n " accepted"
-        if (kind == "shut") line = "shut W" n * 25
-        if (kind == "route") line = "route W" n * 25 " J" n
-        print date(60), "late", date(n % 60), line
-      }
-    }'
+  awk -v kind="$1" "$dates$field"'BEGIN {
+    add_field(5000)
+    for (w = 0; w < 5000; w++) print date(0), "test W" w, 1000 + w * 37 % 900, "accepted"
+    for (day = 0; day <= 60; day++) print date(day), "total J0", 7000001 + day
+    for (n = 0; n < 200; n++) {
+      if (kind == "test") line = "test W" n * 25 " " 3000 + n " accepted"
+      if (kind == "shut") line = "shut W" n * 25
+      if (kind == "route") line = "route W" n * 25 " J" n
+      print date(60), "late", date(n % 60), line
+    }
+  }'
 }
 
 for kind in test shut route; do

@@ -1,6 +1,7 @@
 #!/bin/sh
 # Checks that the time that late lines add in $PROGRAM doesn't depend on the DAYS of --late.
 set -e
+. "$(dirname "$0")/streams.sh"
 . "$(dirname "$0")/timing.sh"
 
 # Ten years of 500 wells, with 50 shut and opened each day, and a late test for the day before.

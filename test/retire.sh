@@ -1,17 +1,14 @@
 #!/bin/sh
 # Retires half of a large field in the built program, $PROGRAM, and compares that with shutting it.
 set -e
+. "$(dirname "$0")/streams.sh"
 
 # A month of 10,000 wells behind 500 junctions, with the largest volumes. Each day 160 wells are
 # retired, at all hours. On the last day, late lines shut, open and move wells that are retired.
-awk 'BEGIN {
-  print "2027-01-01 meter J0"
-  for (j = 1; j <= 500; j++) print "2027-01-01 junction J" j, "J" int((j - 1) / 8)
-  for (w = 0; w < 10000; w++) {
-    print "2027-01-01 well W" w, "J" w % 501
-    printf "2027-01-01 test W%d %.0f accepted\n", w, 1000000000000 - w * 99999989
-    if (w % 3 == 0) print "2027-01-01 shut W" w
-  }
+awk "$field"'BEGIN {
+  add_field(10000)
+  test_high(10000)
+  for (w = 0; w < 10000; w += 3) print "2027-01-01 shut W" w
   for (day = 1; day <= 31; day++) {
     for (n = 0; n < 160; n++) {
       printf "2027-01-%02dT%02d:%02d retire W%d\n", day, n * 9 / 60, n * 9 % 60, day * 160 + n

@@ -2,18 +2,6 @@
 
 failures=0
 
-# An awk function for the date that's a number of days after 2027-01-01.
-dates='
-  function date(day,  year, month, size) {
-    if (day in known) return known[day]
-    for (left = day; ; left -= size) {
-      year = 2027 + int(month / 12)
-      size = 28 + substr("303232332323", month % 12 + 1, 1) + (month % 12 == 1 && year % 4 == 0)
-      if (left < size) return known[day] = sprintf("%d-%02d-%02d", year, month % 12 + 1, left + 1)
-      month++
-    }
-  }'
-
 # Runs the program with each of two sets of arguments. The second run has to give the same rows and
 # adjustments, in at most three times the processor time, plus two seconds for noise.
 compare() {
