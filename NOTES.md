@@ -26,6 +26,7 @@ There are no open questions about the spec.
     shut at that minute.
 
 ## Other rules
+These are the ones that SPEC.md, README.md and its [reference](REFERENCE.md) don't give.
 
 Days:
 - Every day has 24 hours. There are no time zones or clock changes.
@@ -43,9 +44,8 @@ The network:
 - Shutting what's shut, or opening what's open, changes nothing. Opening a junction doesn't open a
   well that was itself shut.
 - A routing is refused if it pipes a meter onward or would make a loop.
-- No total can have a network more than 4,096 levels deep, counting the meter and the well, even a
-  retired one. The current day is refused for that as it closes, and a late line that would do it to
-  a closed day is refused as it comes.
+- A retired well still counts toward the limit on a network's depth. A day with a total that's over
+  the limit is refused as it closes, and a late line that would put a closed day over it as it comes.
 
 Copying:
 - A line is copied with LF in place of CR LF. Any more CRs just before that ending are copied too. A
