@@ -134,10 +134,10 @@ fn History.check_added(self, name: Str, when: When) {
 fn History.check_depths(edit self, first: time.Date, last: time.Date?, today: Network) {
   days = @past[@place_of(first)..]
   if not @deep_meters.names.any(meter => days.any(day => day.record.totals.has(meter))) { return }
-  deep_meters = @deep_meters.names
 
-  // Today's network may not have had the late routings of wells yet, and one from before `first`
-  // can still count. Rewinding only undoes what it has had, so this starts from the earliest.
+  // A well's late routing doesn't reach today's network until the day closes, so rewinding to
+  // `first` would miss one from an earlier day. The replay has to start where the corrections do.
+  deep_meters = @deep_meters.names
   @replay(@corrected_from else first, last, today, (edit day, network) => {
     if day.date < first { return }
     for meter, _ in day.record.totals {
